@@ -1,0 +1,19 @@
+// Drawing with a palette's colors. They always go out as 24-bit colors, and the terminal library
+// picks the nearest that the terminal has, so no approximation can get back into the numbers.
+import extra/tui { Frame, Style }
+import ../rgb { Rgb }
+
+pub data Box { column: Int, row: Int, width: Int, height: Int }
+
+pub fn terminal_color(color: Rgb) -> tui.Color { :rgb(color.red, color.green, color.blue) }
+
+// A box that a small terminal has squeezed to nothing isn't drawn.
+pub fn fill(edit frame: Frame, box: Box, color: Rgb) {
+  blank = " ".repeat(max(box.width, 0))
+  for row in box.row..box.row + box.height {
+    frame.put(box.column, row, blank, Style { background: terminal_color(color) })
+  }
+}
+
+// Ends the text with an ellipsis if it's too wide.
+pub fn fit(text: Str, width: Int) -> Text { tui.truncate(text, max(width, 0)) }

@@ -1,0 +1,30 @@
+// The grid of swatches, with the normal colors above the bright ones.
+import extra/term_ui as ui
+import extra/tui { Frame, Style }
+import ../app { App }
+import ../palette { Slot, grid_columns }
+import ./paint { Box }
+
+pub fn show(app: App, swatch_height: Size) {
+  ui.panel("Colors", () => {
+    ui.canvas(height: :fixed(2 * swatch_height + 3), (edit frame) => {
+      for slot in Slot.all { draw_swatch(edit frame, app, slot, swatch_height) }
+    })
+  })
+}
+
+fn draw_swatch(edit frame: Frame, app: App, slot: Slot, height: Size) {
+  left = frame.columns * slot.column() / grid_columns
+  right = frame.columns * (slot.column() + 1) / grid_columns
+  top = 1 + slot.row() * (height + 1)
+  box = Box { column: left + 1, row: top, width: right - left - 1, height }
+  if slot.row() == 0 {
+    heading = if slot is :background { "bg / fg" } else { slot.name }
+    frame.put(box.column, 0, paint.fit(heading, box.width), Style {})
+  }
+
+  paint.fill(edit frame, box, app.palette.get(slot))
+  if slot == app.chosen {
+    for row in top..top + height { frame.put(left, row, "▶", Style { bold: true }) }
+  }
+}

@@ -1,0 +1,30 @@
+// A Session runs the view with no terminal.
+import extra/tui { Frame }
+import ./palette { Palette, Slot }
+import ./panels/paint
+import ./rgb { Rgb }
+
+const right = "\x1b[C"
+const down = "\x1b[B"
+
+fn frame_after(typed: Str, size: (Int, Int) = (80, 24)) -> Frame {
+  var app = App.new(Palette.starter()), session = ui.Session.new(size)
+  session.send_keys(typed)
+  session.render((edit provider) => with ui.View = edit provider { show(edit app) })
+}
+
+fn screen_after(typed: Str) -> Text { frame_after(typed).text() }
+
+fn has_swatch(frame: Frame, color: Rgb) -> Bool {
+  frame.runs().any(row => row.any(run => run.style.background == paint.terminal_color(color)))
+}
+
+test "every color has a swatch" {
+  frame = frame_after("")
+  for slot in Slot.all { expect has_swatch(frame, Palette.starter().get(slot)) }
+}
+
+test "the arrows choose a color" {
+  expect screen_after("").contains("red #e0605a")
+  expect screen_after(right + down).contains("bright_green #9bd670")
+}
