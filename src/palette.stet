@@ -1,5 +1,6 @@
 // A terminal's 18 colors: the background, the foreground and the 16 ANSI colors.
 import arrays
+import ./contrast
 import ./rgb { Rgb }
 
 // A color's place in the palette. On the screen, the slots form a grid of two rows in this order.
@@ -51,6 +52,11 @@ pub fn Palette.starter() -> Palette {
 }
 
 pub fn Palette.get(self, slot: Slot) -> Rgb { @colors[Int(slot)] }
+
+// Returns the contrast of text in this color against the background.
+pub fn Palette.contrast(self, slot: Slot) -> contrast.Ratio {
+  contrast.ratio(@get(slot), @get(:background))
+}
 
 expect Slot.red.neighbor(:right) == :green and Slot.red.neighbor(:left) == :black
 expect Slot.red.neighbor(:down) == :bright_red and Slot.red.neighbor(:up) == :bright_red

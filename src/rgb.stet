@@ -1,4 +1,5 @@
 // A color as it's written in a palette: 8 bits of sRGB for each channel.
+import colors
 
 pub data Rgb { red: u8, green: u8, blue: u8 }
 
@@ -10,6 +11,11 @@ pub fn Rgb.new(number: u32) -> Rgb {
 }
 
 pub fn Rgb.hex(self) -> Text { "#{@red.hex(2)}{@green.hex(2)}{@blue.hex(2)}" }
+
+// Returns the light that each channel gives, from 0 to 1.
+pub fn Rgb.light(self) -> (F64, F64, F64) { (to_light(@red), to_light(@green), to_light(@blue)) }
+
+fn to_light(channel: u8) -> F64 { colors.srgb_to_linear(F64(channel) / 255.0) }
 
 expect Rgb(0x0a80ff) == Rgb { red: 10, green: 128, blue: 255 }
 expect Rgb(0x0a80ff).hex() == "#0a80ff"

@@ -3,12 +3,13 @@ import extra/term_ui as ui
 import ./app { App }
 import ./keys
 import ./panels/swatches
+import ./panels/tuner
 
 // This runs again after every key, so the state changes only inside a handler.
 pub fn show(edit app: App) {
   ui.with_size((_, rows) => {
     swatches.show(app, swatch_height: max(rows / 14, 1))
-    ui.label("{app.chosen.name} {app.palette.get(app.chosen).hex()}")
+    tuner.show(app)
   })
 
   if ui.is_pressed(:char('q')) { ui.quit() }

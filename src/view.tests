@@ -28,3 +28,9 @@ test "the arrows choose a color" {
   expect screen_after("").contains("red #e0605a")
   expect screen_after(right + down).contains("bright_green #9bd670")
 }
+
+test "each color shows its contrast, and a low one is marked" {
+  screen = screen_after("")
+  expect screen.contains("contrast   4.76:1 AA")
+  expect screen.contains("1.31 !") and screen.contains("16.69")
+}

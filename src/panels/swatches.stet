@@ -2,11 +2,12 @@
 import extra/term_ui as ui
 import extra/tui { Frame, Style }
 import ../app { App }
+import ../contrast
 import ../palette { Slot, grid_columns }
 import ./paint { Box }
 
 pub fn show(app: App, swatch_height: Size) {
-  ui.panel("Colors", () => {
+  ui.panel("Colors, and their contrast against the background", () => {
     ui.canvas(height: :fixed(2 * swatch_height + 3), (edit frame) => {
       for slot in Slot.all { draw_swatch(edit frame, app, slot, swatch_height) }
     })
@@ -26,5 +27,12 @@ fn draw_swatch(edit frame: Frame, app: App, slot: Slot, height: Size) {
   paint.fill(edit frame, box, app.palette.get(slot))
   if slot == app.chosen {
     for row in top..top + height { frame.put(left, row, "▶", Style { bold: true }) }
+  }
+
+  if slot is not :background {
+    ratio = app.palette.contrast(slot)
+    is_low = ratio < contrast.readable
+    caption = contrast.text(ratio) + if is_low { " !" } else { "" }
+    frame.put(box.column, top + height, paint.fit(caption, box.width), Style { bold: is_low })
   }
 }
