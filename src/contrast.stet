@@ -19,6 +19,9 @@ pub fn ratio(first: Rgb, second: Rgb) -> Ratio {
   hundredths.to_int(100, 2100) else panic("a luminance is between 0 and 1")
 }
 
+// Returns whether white text is easier to read on this color than black is.
+pub fn is_dark(color: Rgb) -> Bool { ratio(color, Rgb(0xffffff)) > ratio(color, Rgb(0x000000)) }
+
 pub fn text(hundredths: Ratio) -> Text { "{hundredths / 100}.{(hundredths % 100).zero_pad(2)}" }
 
 pub table grade(hundredths: Ratio) -> Str {

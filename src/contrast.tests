@@ -19,3 +19,4 @@ test "the order doesn't matter, and a color has no contrast with itself" (first:
 
 expect grade(readable - 1) == "too low" and grade(readable) == "AA" and grade(700) == "AAA"
 expect text(405) == "4.05" and text(2100) == "21.00"
+expect is_dark(Rgb(0x0000ff)) and not is_dark(Rgb(0xffff00))

@@ -34,3 +34,20 @@ test "each color shows its contrast, and a low one is marked" {
   expect screen.contains("contrast   4.76:1 AA")
   expect screen.contains("1.31 !") and screen.contains("16.69")
 }
+
+// The starter's red is hsl(2.7 68.4% 61.6%).
+test "each key nudges its own channel" {
+  expect screen_after("H").contains("hue          8°")
+  expect screen_after("h").contains("hue        358°")
+  expect screen_after("S").contains("saturation  73%")
+  expect screen_after("s").contains("saturation  63%")
+  expect screen_after("L").contains("lightness   64%")
+  expect screen_after("l").contains("lightness   60%")
+  expect screen_after("fH").contains("hue          4°")
+  expect screen_after("ffH").contains("hue          8°")
+}
+
+test "the contrast follows every nudge, including the background's" {
+  expect screen_after("l").contains("contrast   4.46:1 too low")
+  expect not screen_after("\x1b[D\x1b[DL").contains("4.76")
+}

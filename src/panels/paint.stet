@@ -1,11 +1,21 @@
 // Drawing with a palette's colors. They always go out as 24-bit colors, and the terminal library
 // picks the nearest that the terminal has, so no approximation can get back into the numbers.
 import extra/tui { Frame, Style }
+import ../contrast
 import ../rgb { Rgb }
 
 pub data Box { column: Int, row: Int, width: Int, height: Int }
 
 pub fn terminal_color(color: Rgb) -> tui.Color { :rgb(color.red, color.green, color.blue) }
+
+pub fn style(text: Rgb, background: Rgb) -> Style {
+  Style { color: terminal_color(text), background: terminal_color(background) }
+}
+
+// Black or white text, whichever is easier to read on this color.
+pub fn legible_on(background: Rgb) -> Style {
+  style(if contrast.is_dark(background) { Rgb(0xffffff) } else { Rgb(0x000000) }, background)
+}
 
 // A box that a small terminal has squeezed to nothing isn't drawn.
 pub fn fill(edit frame: Frame, box: Box, color: Rgb) {

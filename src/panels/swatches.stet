@@ -24,13 +24,13 @@ fn draw_swatch(edit frame: Frame, app: App, slot: Slot, height: Size) {
     frame.put(box.column, 0, paint.fit(heading, box.width), Style {})
   }
 
-  paint.fill(edit frame, box, app.palette.get(slot))
+  paint.fill(edit frame, box, app.palette().get(slot))
   if slot == app.chosen {
     for row in top..top + height { frame.put(left, row, "▶", Style { bold: true }) }
   }
 
   if slot is not :background {
-    ratio = app.palette.contrast(slot)
+    ratio = app.palette().contrast(slot)
     is_low = ratio < contrast.readable
     caption = contrast.text(ratio) + if is_low { " !" } else { "" }
     frame.put(box.column, top + height, paint.fit(caption, box.width), Style { bold: is_low })
