@@ -10,7 +10,7 @@ test "every one of the 16 million colors comes back from its Hsl" {
   set_time_limit(120s)
   for number in 0..=0xffffff {
     color = Rgb(u32(number))
-    if Hsl.from_rgb(color).to_rgb() != color { panic("{color.hex()} came back changed") }
+    expect Hsl.from_rgb(color).to_rgb() == color
   }
 }
 

@@ -3,16 +3,18 @@ import extra/tui
 import ./app { Action }
 
 pub table action_for(key: tui.Key, mods: tui.Mods) -> Action? {
-  :left      | :plain => :move(:left)
-  :right     | :plain => :move(:right)
-  :up        | :plain => :move(:up)
-  :down      | :plain => :move(:down)
-  :char('h') | :plain => :lower(:hue)
-  :char('H') | :plain => :raise(:hue)
-  :char('s') | :plain => :lower(:saturation)
-  :char('S') | :plain => :raise(:saturation)
-  :char('l') | :plain => :lower(:lightness)
-  :char('L') | :plain => :raise(:lightness)
-  :char('f') | :plain => :toggle_fine_steps
-  _          | _      => none
+  :left                    | :plain => :move(:left)
+  :right                   | :plain => :move(:right)
+  :up                      | :plain => :move(:up)
+  :down                    | :plain => :move(:down)
+  :char('h')               | :plain => :lower(:hue)
+  :char('H')               | :plain => :raise(:hue)
+  :char('s')               | :plain => :lower(:saturation)
+  :char('S')               | :plain => :raise(:saturation)
+  :char('l')               | :plain => :lower(:lightness)
+  :char('L')               | :plain => :raise(:lightness)
+  :char('f')               | :plain => :toggle_fine_steps
+  :char('u')               | :plain => :undo
+  :char('U') or :char('r') | :plain => :redo
+  _                        | _      => none
 }

@@ -10,6 +10,8 @@ pub fn show(edit app: App) {
   ui.with_size((_, rows) => {
     swatches.show(app, swatch_height: max(rows / 14, 1))
     tuner.show(app)
+    ui.spacer()
+    ui.label(app.message)
   })
 
   if ui.is_pressed(:char('q')) { ui.quit() }

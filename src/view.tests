@@ -51,3 +51,17 @@ test "the contrast follows every nudge, including the background's" {
   expect screen_after("l").contains("contrast   4.46:1 too low")
   expect not screen_after("\x1b[D\x1b[DL").contains("4.76")
 }
+
+test "undo and redo go to the color that they change" {
+  expect screen_after("l" + right + "u") == screen_after("")
+  expect screen_after("lu" + right + "r") == screen_after("l")
+}
+
+test "a key that can't change the color says why" {
+  white = down + "\x1b[D".repeat(3)
+  expect screen_after("u").contains("Nothing to undo.")
+  expect screen_after("lulr").contains("Nothing to redo.")
+  expect screen_after(white + "L").contains("The lightness can't go any higher.")
+  expect screen_after(white + "S").contains("Black and white have no saturation")
+  expect screen_after(white + "lH").contains("Gray has no hue")
+}
