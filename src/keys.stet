@@ -14,6 +14,8 @@ pub table action_for(key: tui.Key, mods: tui.Mods) -> Action? {
   :char('l')               | :plain => :lower(:lightness)
   :char('L')               | :plain => :raise(:lightness)
   :char('f')               | :plain => :toggle_fine_steps
+  :char('v')               | :plain => :next_preview
+  :char('V')               | :plain => :previous_preview
   :char('u')               | :plain => :undo
   :char('U') or :char('r') | :plain => :redo
   _                        | _      => none

@@ -15,6 +15,15 @@ pub fn Rgb.hex(self) -> Text { "#{@red.hex(2)}{@green.hex(2)}{@blue.hex(2)}" }
 // Returns the light that each channel gives, from 0 to 1.
 pub fn Rgb.light(self) -> (F64, F64, F64) { (to_light(@red), to_light(@green), to_light(@blue)) }
 
+// A screen can't give less light than none or more than its most, so the rest is cut off.
+pub fn Rgb.from_light(red: F64, green: F64, blue: F64) -> Rgb {
+  Rgb { red: to_level(red), green: to_level(green), blue: to_level(blue) }
+}
+
+fn to_level(light: F64) -> u8 {
+  u8((colors.linear_to_srgb(light) * 255.0).round().to_int_clamped(0, 255))
+}
+
 fn to_light(channel: u8) -> F64 { colors.srgb_to_linear(F64(channel) / 255.0) }
 
 expect Rgb(0x0a80ff) == Rgb { red: 10, green: 128, blue: 255 }

@@ -3,6 +3,7 @@ import extra/tui { Frame }
 import ./palette { Palette, Slot }
 import ./panels/paint
 import ./rgb { Rgb }
+import ./vision { Vision }
 
 const right = "\x1b[C"
 const down = "\x1b[B"
@@ -64,4 +65,24 @@ test "a key that can't change the color says why" {
   expect screen_after(white + "L").contains("The lightness can't go any higher.")
   expect screen_after(white + "S").contains("Black and white have no saturation")
   expect screen_after(white + "lH").contains("Gray has no hue")
+}
+
+test "the sample has text in every color" {
+  runs = frame_after("").runs().flat_map(row => row)
+  palette = Palette.starter()
+  for slot in Slot.all[1..] {
+    expect runs.any(run => run.style == paint.style(palette.get(slot), palette.get(:background)))
+  }
+}
+
+test "v goes through the simulations, which change the swatches and not the numbers" {
+  for presses, vision in Vision.all {
+    frame = frame_after("v".repeat(presses))
+    expect frame.text().contains("Preview: {vision.description}")
+    expect has_swatch(frame, vision.sees(Rgb(0xe0605a)))
+    expect has_swatch(frame, Rgb(0xe0605a)) == (vision is :typical)
+    expect frame.text().lines()[1..] == screen_after("").lines()[1..]
+  }
+
+  expect screen_after("vvvvvv") == screen_after("") and screen_after("vV") == screen_after("")
 }

@@ -24,7 +24,7 @@ fn draw_swatch(edit frame: Frame, app: App, slot: Slot, height: Size) {
     frame.put(box.column, 0, paint.fit(heading, box.width), Style {})
   }
 
-  paint.fill(edit frame, box, app.palette().get(slot))
+  paint.fill(edit frame, box, app.shown(slot))
   if slot == app.chosen {
     for row in top..top + height { frame.put(left, row, "▶", Style { bold: true }) }
   }

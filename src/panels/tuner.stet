@@ -44,7 +44,7 @@ fn draw_slider(edit frame: Frame, app: App, channel: Channel) {
   for cell in 0..=last {
     color = tuning.nudged(channel, top * cell / last - value).to_rgb()
     mark = if cell == (value * last + top / 2) / top { "●" } else { " " }
-    frame.put(start + cell, 0, mark, paint.legible_on(color))
+    frame.put(start + cell, 0, mark, paint.legible_on(app.preview.sees(color)))
   }
 }
 
