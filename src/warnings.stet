@@ -1,0 +1,77 @@
+// Finds and ranks the pairs that some reader might struggle with. It's given the palette and
+// nothing else, so neither the preview nor the terminal can affect it.
+import ./pair { Pair }
+import ./palette { Palette, Slot, slot_count }
+import ./vision { Vision }
+
+pub data Warning {
+  pair: Pair,
+  // The vision that does worst, and its score.
+  vision: Vision,
+  score: Int,
+  // How many of the visions have trouble.
+  troubled: Int,
+  is_often_meant: Bool,
+}
+
+// Returns none if every vision can tell the pair apart.
+pub fn check(palette: Palette, pair: Pair) -> Warning? {
+  claim (result is not none) == any vision: Vision { pair.troubles(palette, vision) }
+  claim if result is some(warning) {
+    warning.pair == pair
+      and warning.score == pair.score(palette, warning.vision)
+      and every vision: Vision { warning.score <= pair.score(palette, vision) }
+  }
+
+  scores = Vision.all.map(vision => pair.score(palette, vision))
+  worst = scores.find_min_by(score => score) else panic("there's more than one vision")
+  passing = pair.measure().passing
+  if scores[worst] >= passing { return none }
+
+  Warning {
+    pair,
+    vision: Vision.all[worst],
+    score: scores[worst],
+    troubled: scores.count(score => score < passing),
+    is_often_meant: pair.is_often_meant(palette),
+  }
+}
+
+// Puts both measures on one scale, from 0 for identical colors to 1000 for a pair that just passes.
+fn Warning.clarity(self) -> Int {
+  measure = @pair.measure()
+  1000 * (@score - measure.lowest) / (measure.passing - measure.lowest)
+}
+
+fn all_pairs() -> List<Pair> {
+  claim every pair: Pair { result.has(pair) }
+
+  var pairs = List<Pair>()
+  for first in 0..slot_count {
+    for second in first + 1..slot_count {
+      pairs.push(Pair { first: Slot.all[first], second: Slot.all[second] })
+    }
+  }
+
+  pairs
+}
+
+// Returns the warnings, with the most troublesome first.
+pub fn rank(palette: Palette) -> List<Warning> {
+  // No pair that troubles any vision is left out.
+  claim every pair: Pair {
+    every vision: Vision {
+      if pair.troubles(palette, vision) { result.any(warning => warning.pair == pair) }
+    }
+  }
+
+  // Every warning is true of the vision that it names.
+  claim every warning in result {
+    warning.pair.troubles(palette, warning.vision)
+      and warning.score == warning.pair.score(palette, warning.vision)
+  }
+
+  var warnings = all_pairs().filter_map(pair => check(palette, pair))
+  warnings.sort_by(warning => (warning.is_often_meant, warning.clarity()))
+  warnings
+}

@@ -1,0 +1,103 @@
+import ./contrast
+import ./difference
+import ./rgb { Rgb }
+
+const red_and_green = Pair { first: :red, second: :green }
+
+fn starter_with(changes: [(Slot, u32)]) -> Palette {
+  var palette = Palette.starter()
+  for (slot, color) in changes { palette.colors[Int(slot)] = Rgb(color) }
+  palette
+}
+
+fn warning_for(palette: Palette, pair: Pair) -> Warning? {
+  rank(palette).first_where(warning => warning.pair == pair)
+}
+
+test "a red and a green that only some readers confuse" {
+  warning = warning_for(Palette.starter(), red_and_green) else panic("there's no warning")
+  expect warning.vision == :deuteranopia
+  expect not red_and_green.troubles(Palette.starter(), :typical)
+}
+
+test "a red that only goes dark for the red-blind and the red-weak" {
+  palette = starter_with([(:background, 0x000000), (:red, 0xff0000)])
+  warning = warning_for(palette, Pair { first: :background, second: :red }) else panic("no warning")
+  expect palette.contrast(:red) == 525
+  expect warning.vision == :protanopia and warning.troubled == 2
+}
+
+test "a blue and a green that only the blue-blind confuse" {
+  palette = starter_with([(:blue, 0x4aa0e0), (:green, 0x40b070)])
+  warning = warning_for(palette, Pair { first: :green, second: :blue }) else panic("no warning")
+  expect warning.vision == :tritanopia and warning.troubled == 1
+}
+
+test "a blue and an orange that are equally bright aren't confusable, at any brightness" {
+  for level in 60..=255 {
+    blue = Rgb { red: 0, green: u8(level / 2), blue: u8(level) }
+    oranges = range_of_oranges().filter(orange => contrast.ratio(orange, blue) == 100)
+    expect not oranges.is_empty()
+    var palette = Palette.starter()
+    palette.colors[Int(Slot.blue)] = blue
+    for orange in oranges {
+      palette.colors[Int(Slot.yellow)] = orange
+      expect check(palette, Pair { first: :yellow, second: :blue }) is none
+    }
+  }
+}
+
+fn range_of_oranges() -> List<Rgb> {
+  List.filled_by(256, level => Rgb { red: u8(level), green: u8(level / 2), blue: 0 })
+}
+
+test "a contrast of 4.5 is the line" {
+  pair = Pair { first: :background, second: :foreground }
+  expect warning_for(starter_with([(:background, 0xffffff), (:foreground, 0x767676)]), pair) is none
+  expect warning_for(starter_with([(:background, 0xffffff), (:foreground, 0x777777)]), pair)?.score
+    == 447
+}
+
+test "if every color is the same, every pair troubles everyone" (color: Rgb) {
+  warnings = rank(Palette { colors: [color; slot_count] })
+  expect warnings.size == 153
+  expect warnings.all(warning => warning.troubled == 6 and warning.vision == :typical)
+}
+
+test "the worst comes first, whichever its measure, and pairs that are often meant come last" {
+  palette = starter_with([(:cyan, 0x1b1e24), (:bright_blue, 0x5a8fe0)])
+  warnings = rank(palette)
+  expect warnings[0].pair == Pair { first: :background, second: :cyan }
+  meant = warnings.find_where(warning => warning.is_often_meant) else panic("none is meant")
+  expect warnings[meant].pair == Pair { first: :blue, second: :bright_blue }
+  expect warnings[meant..].all(warning => warning.is_often_meant)
+  expect warnings[..meant].map(warning => warning.clarity()).is_sorted()
+}
+
+test "which black or white is meant to match depends on the background" {
+  (dark, light) = (Palette.starter(), starter_with([(:background, 0xffffff)]))
+  black = Pair { first: :background, second: :black }
+  white = Pair { first: :background, second: :white }
+  expect black.is_often_meant(dark) and not black.is_often_meant(light)
+  expect white.is_often_meant(light) and not white.is_often_meant(dark)
+  expect not Pair { first: :background, second: :foreground }.is_often_meant(dark)
+}
+
+test "the warnings match a plain search, and none is repeated" (palette: Palette) {
+  warnings = rank(palette)
+  for at, first in Slot.all {
+    for second in Slot.all[at + 1..] {
+      troubled = Vision.all.count(vision => {
+        (one, other) = (vision.sees(palette.get(first)), vision.sees(palette.get(second)))
+        if at == 0 {
+          contrast.ratio(one, other) < 450
+        } else {
+          difference.between(one, other) < 100
+        }
+      })
+
+      found = warnings.filter(warning => warning.pair == Pair { first, second })
+      expect found.size == min(troubled, 1) and found.all(warning => warning.troubled == troubled)
+    }
+  }
+}
