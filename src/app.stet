@@ -1,9 +1,11 @@
 // The editor's state, and what the user can do to it. This module knows nothing about the screen.
 import ./draft { Draft }
 import ./hsl { Channel }
+import ./pair { Pair }
 import ./palette { Direction, Palette, Slot }
 import ./rgb { Rgb }
 import ./vision { Vision }
+import ./warnings { Warning }
 
 pub type App {
   pub readonly draft: Draft,
@@ -11,9 +13,14 @@ pub type App {
   pub readonly has_fine_steps: Bool = false,
   // Only the drawing of colors depends on this.
   pub readonly preview: Vision = :typical,
+  selection: Selection? = none,
   // What there is to say about the last action.
   pub readonly message: Text = "",
 }
+
+// The selected warning follows its pair as nudges reorder the list, and stays on show once it's
+// been mended. `row` is where it was when it was selected.
+type Selection { pair: Pair, row: Size }
 
 pub type Action =
   | move(Direction)
@@ -22,6 +29,10 @@ pub type Action =
   | toggle_fine_steps
   | next_preview
   | previous_preview
+  | next_warning
+  | previous_warning
+  | switch_sides
+  | deselect
   | undo
   | redo
 
@@ -31,6 +42,21 @@ pub fn App.palette(self) -> Palette { @draft.palette }
 
 // Returns the color to draw for this slot.
 pub fn App.shown(self, slot: Slot) -> Rgb { @preview.sees(@palette().get(slot)) }
+
+// These are worked out each time, so they can't be stale.
+pub fn App.warnings(self) -> List<Warning> { warnings.rank(@palette()) }
+
+pub fn App.selected_row(self, ranked: [Warning]) -> Size? {
+  pair = try @selection?.pair
+  ranked.find_where(warning => warning.pair == pair)
+}
+
+// Returns the pair to show side by side. With no warning selected, it's the chosen color and the
+// background.
+pub fn App.compared(self) -> Pair {
+  if @selection is some(selection) { return selection.pair }
+  Pair { first: :background, second: if @chosen is :background { :foreground } else { @chosen } }
+}
 
 pub fn App.apply(edit self, action: Action) {
   // Only a nudge, an undo or a redo changes a color.
@@ -44,6 +70,10 @@ pub fn App.apply(edit self, action: Action) {
     :toggle_fine_steps => @has_fine_steps = not @has_fine_steps
     :next_preview => @preview = @preview.turned(1)
     :previous_preview => @preview = @preview.turned(-1)
+    :next_warning => @select_warning(1)
+    :previous_warning => @select_warning(-1)
+    :switch_sides => @switch_sides()
+    :deselect => @selection = none
     :undo => if @draft.undo() is some(slot) {
       @chosen = slot
     } else {
@@ -65,6 +95,43 @@ fn App.nudge(edit self, channel: Channel, step: Int) {
   } else if channel is :hue and @draft.tuning(@chosen).saturation == 0 {
     @message = "Gray has no hue to see. Raise the saturation with S."
   }
+}
+
+// `step` is 1 for the next warning, and -1 for the one before.
+fn App.select_warning(edit self, step: Int) {
+  ranked = @warnings()
+  if ranked.is_empty() { return @message.add("There are no warnings.") }
+
+  // If the selected warning has been mended, the next one has moved up into its row.
+  target = if @selected_row(ranked) is some(row) {
+    row + step
+  } else {
+    (@selection?.row else 0) + min(step, 0)
+  }
+
+  row = target.floor_mod(ranked.size)
+  warning = ranked[row]
+  pair = warning.pair
+  @selection = Selection { pair, row }
+  if pair.first is :background {
+    @chosen = pair.second
+  } else if not pair.has(@chosen) {
+    @chosen = pair.first
+  }
+
+  problem = match pair.measure() {
+    :contrast => "Hard to read: contrast is under {pair.measure().text(pair.measure().passing)}."
+    :difference =>
+      "Easy to confuse: they're under {pair.measure().text(pair.measure().passing)} apart."
+  }
+
+  aside = if warning.is_often_meant { " Often intended." } else { "" }
+  @message = "{problem}{aside} x switches sides."
+}
+
+fn App.switch_sides(edit self) {
+  pair = @compared()
+  @chosen = if @chosen == pair.first { pair.second } else { pair.first }
 }
 
 fn App.step(self, channel: Channel) -> Int {

@@ -16,6 +16,11 @@ pub table action_for(key: tui.Key, mods: tui.Mods) -> Action? {
   :char('f')               | :plain => :toggle_fine_steps
   :char('v')               | :plain => :next_preview
   :char('V')               | :plain => :previous_preview
+  :char('n') or :tab       | :plain => :next_warning
+  :char('p') or :char('N') | :plain => :previous_warning
+  :tab                     | :shift => :previous_warning
+  :char('x')               | :plain => :switch_sides
+  :escape                  | :plain => :deselect
   :char('u')               | :plain => :undo
   :char('U') or :char('r') | :plain => :redo
   _                        | _      => none

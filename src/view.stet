@@ -3,6 +3,8 @@ import extra/term_ui as ui
 import extra/tui { Style }
 import ./app { App }
 import ./keys
+import ./panels/comparison
+import ./panels/ranking
 import ./panels/sample
 import ./panels/swatches
 import ./panels/tuner
@@ -17,7 +19,11 @@ pub fn show(edit app: App) {
       if columns >= 64 { sample.show(app) }
     })
 
-    ui.spacer()
+    ui.row(height: :fill, () => {
+      ranking.show(app)
+      comparison.show(app)
+    })
+
     ui.label(app.message)
   })
 

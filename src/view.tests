@@ -16,8 +16,9 @@ fn frame_after(typed: Str, size: (Int, Int) = (80, 24)) -> Frame {
 
 fn screen_after(typed: Str) -> Text { frame_after(typed).text() }
 
+// Looks only in the grid, since the side-by-side panel shows every vision at once.
 fn has_swatch(frame: Frame, color: Rgb) -> Bool {
-  frame.runs().any(row => row.any(run => run.style.background == paint.terminal_color(color)))
+  frame.runs()[..8].any(row => row.any(run => run.style.background == paint.terminal_color(color)))
 }
 
 test "every color has a swatch" {
@@ -85,4 +86,47 @@ test "v goes through the simulations, which change the swatches and not the numb
   }
 
   expect screen_after("vvvvvv") == screen_after("") and screen_after("vV") == screen_after("")
+}
+
+test "a warning shows under typical vision, though only a simulation finds it" {
+  screen = screen_after("")
+  expect screen.contains("Warnings, worst first (21)")
+  expect screen.contains("red/green             ΔE 1.2 green-blind")
+}
+
+test "selecting a warning puts its colors side by side, as each vision sees them" {
+  frame = frame_after("nn")
+  expect frame.text().contains("red | green") and frame.text().contains("(2 of 21)")
+  expect ui.highlighted_text(frame).contains("red/green")
+  for vision in Vision.all {
+    left = paint.terminal_color(vision.sees(Rgb(0xe0605a)))
+    right_side = paint.terminal_color(vision.sees(Rgb(0x6fa04a)))
+    expect frame.runs().any(row => {
+      row.find_where(run => run.style.background == left) is some(at)
+        and row.get(at + 1)?.style.background == right_side
+    })
+  }
+
+  expect frame.text().contains("ΔE 1.2 !")
+  expect screen_after("nn\x1b").contains("background | red")
+}
+
+test "the list scrolls to every warning, and wraps" {
+  for presses in 1..=21 {
+    frame = frame_after("n".repeat(presses))
+    expect frame.text().contains("({presses} of 21)") and not ui.highlighted_text(frame).is_blank()
+  }
+
+  expect screen_after("n".repeat(22)).contains("(1 of 21)")
+  expect screen_after("p").contains("(21 of 21)")
+  expect screen_after("\t\t\x1b[Z").contains("(1 of 21)")
+}
+
+test "a pair stays side by side while it's mended, and then n goes on from where it was" {
+  mend = "nnx" + "L".repeat(10)
+  screen = screen_after(mend)
+  expect screen.contains("red | green") and not screen.contains("red/green")
+  expect screen_after("nnx").contains("green #6fa04a")
+    and screen_after("nnxx").contains("red #e0605a")
+  expect screen_after(mend + "n").contains("(2 of ") and screen_after(mend + "p").contains("(1 of ")
 }

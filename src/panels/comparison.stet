@@ -1,0 +1,61 @@
+// Two colors side by side, as each vision sees them.
+import extra/term_ui as ui
+import extra/tui { Frame, Style }
+import ../app { App }
+import ../pair { Pair }
+import ../vision { Vision }
+import ./paint { Box }
+
+const label_width = 12
+const score_width = 10
+
+pub fn show(app: App) {
+  pair = app.compared()
+  ui.panel("{pair.first.label} | {pair.second.label}", width: :weighted(17), () => {
+    ui.canvas((edit frame) => {
+      // Rows that the visions don't need go to a large view of the preview.
+      top = max(frame.rows - Vision.all.size, 0)
+      if top > 1 {
+        draw_pair(edit frame, app, app.preview, Box {
+          column: 0,
+          row: 0,
+          width: frame.columns,
+          height: top - 1,
+        })
+      }
+
+      for at, vision in Vision.all { draw_vision(edit frame, app, vision, top + at) }
+    })
+  })
+}
+
+fn draw_vision(edit frame: Frame, app: App, vision: Vision, row: Int) {
+  pair = app.compared()
+  frame.put(0, row, vision.label, Style { underline: vision == app.preview })
+
+  width = max(frame.columns - label_width - score_width, 0)
+  draw_pair(edit frame, app, vision, Box { column: label_width, row, width, height: 1 })
+
+  is_troubled = pair.troubles(app.palette(), vision)
+  score = pair.measure().text(pair.score(app.palette(), vision)).pad_start(score_width - 2)
+  column = label_width + width
+  caption = paint.fit(score + if is_troubled { " !" } else { "" }, frame.columns - column)
+  frame.put(column, row, caption, Style { bold: is_troubled })
+}
+
+// Draws two blocks that touch. If one is the background, it has text in the other's color.
+fn draw_pair(edit frame: Frame, app: App, vision: Vision, box: Box) {
+  Pair { first, second } = app.compared()
+  (left, right) = (vision.sees(app.palette().get(first)), vision.sees(app.palette().get(second)))
+  half = box.width / 2
+  paint.fill(edit frame, Box { ..box, width: half }, left)
+  paint.fill(edit frame, Box { ..box, column: box.column + half, width: half }, right)
+  if first is :background and half >= 4 {
+    frame.put(
+      box.column + (half - 4) / 2,
+      box.row + box.height / 2,
+      "Text",
+      paint.style(right, left),
+    )
+  }
+}
