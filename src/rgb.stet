@@ -10,6 +10,13 @@ pub fn Rgb.new(number: u32) -> Rgb {
   Rgb { red: u8(number >> 16), green: u8((number >> 8) & 0xff), blue: u8(number & 0xff) }
 }
 
+// Reads #rrggbb, in either case.
+pub fn Rgb.from_hex(text: Str) -> Rgb? {
+  digits = try text.strip_prefix("#")
+  if digits.size != 6 { return none }
+  Rgb(u32(try digits.parse_digits(16)))
+}
+
 pub fn Rgb.hex(self) -> Text { "#{@red.hex(2)}{@green.hex(2)}{@blue.hex(2)}" }
 
 // Returns the light that each channel gives, from 0 to 1.
