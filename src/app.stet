@@ -9,6 +9,10 @@ import ./warnings { Warning }
 
 pub type App {
   pub readonly draft: Draft,
+  pub readonly file_name: Text,
+  // The colors as they were last opened or saved.
+  pub readonly saved: Palette,
+  pub readonly dialog: Dialog? = none,
   pub readonly chosen: Slot = :red,
   pub readonly has_fine_steps: Bool = false,
   // Only the drawing of colors depends on this.
@@ -35,10 +39,28 @@ pub type Action =
   | deselect
   | undo
   | redo
+  | save
+  | quit
+  | confirm
+  // A key that has no job, apart from closing a dialog.
+  | other
 
-pub fn App.new(palette: Palette) -> App { App { draft: Draft.new(palette) } }
+pub type Dialog = quit | overwrite
+
+// What the app asks of the world outside it.
+pub type Request = save(Save) | quit
+pub data Save { palette: Palette, overwrites: Bool = false, then_quits: Bool = false }
+
+pub fn App.new(palette: Palette, file_name: Str, greeting: Str = "") -> App {
+  App { draft: Draft.new(palette), file_name, saved: palette, message: greeting }
+}
 
 pub fn App.palette(self) -> Palette { @draft.palette }
+
+// Returns the slots whose colors differ from the file's.
+pub fn App.unsaved(self) -> List<Slot> {
+  Slot.all.filter(slot => @palette().get(slot) != @saved.get(slot))
+}
 
 // Returns the color to draw for this slot.
 pub fn App.shown(self, slot: Slot) -> Rgb { @preview.sees(@palette().get(slot)) }
@@ -58,11 +80,24 @@ pub fn App.compared(self) -> Pair {
   Pair { first: :background, second: if @chosen is :background { :foreground } else { @chosen } }
 }
 
-pub fn App.apply(edit self, action: Action) {
+pub fn App.apply(edit self, action: Action) -> Request? {
   // Only a nudge, an undo or a redo changes a color.
   claim action is :raise(_) | :lower(_) | :undo | :redo or @draft == old @draft
 
+  // A save is of the real colors, and overwrites someone else's changes only after a yes.
+  claim if result is some(:save(save)) {
+    save.palette == old @draft.palette
+      and (not save.overwrites or (old @dialog == :overwrite and action is :confirm))
+  }
+
+  // It quits only if everything is saved, or after a yes.
+  claim if result is some(:quit) {
+    @draft.palette == @saved or (old @dialog == :quit and action is :confirm)
+  }
+
   @message.clear()
+  if @dialog.take() is some(dialog) { return @answer(dialog, action) }
+
   match action {
     :move(direction) => @chosen = @chosen.neighbor(direction)
     :raise(channel) => @nudge(channel, @step(channel))
@@ -84,8 +119,31 @@ pub fn App.apply(edit self, action: Action) {
     } else {
       @message = "Nothing to redo."
     }
+    :save => return :save(Save { palette: @palette() })
+    :quit => if @palette() == @saved { return :quit } else { @dialog = :quit }
+    :confirm | :other => {}
+  }
+
+  none
+}
+
+fn App.answer(self, dialog: Dialog, action: Action) -> Request? {
+  match (dialog, action) {
+    (:quit, :confirm) => :quit
+    (:quit, :save) => :save(Save { palette: @palette(), then_quits: true })
+    (:overwrite, :confirm) => :save(Save { palette: @palette(), overwrites: true })
+    else => none
   }
 }
+
+pub fn App.mark_saved(edit self, palette: Palette) {
+  @saved = palette
+  @message = "Saved."
+}
+
+pub fn App.ask_to_overwrite(edit self) { @dialog = :overwrite }
+
+pub fn App.report(edit self, message: Str) { @message = message }
 
 fn App.nudge(edit self, channel: Channel, step: Int) {
   if not @draft.nudge(@chosen, channel, step) {
@@ -138,12 +196,11 @@ fn App.step(self, channel: Channel) -> Int {
   if @has_fine_steps { channel.fine_step } else { channel.coarse_step }
 }
 
-// An action has the same effect on the colors, whichever simulation is being previewed.
+// Whichever simulation is being previewed, an action asks for the same save, and has the same
+// effect on everything but the preview.
 pub fn preview_is_ignored(app: App, other_preview: Vision, action: Action) -> Bool {
   claim result
 
   var first = copy app, second = App { ..app, preview: other_preview }
-  first.apply(action)
-  second.apply(action)
-  first.draft == second.draft and first.chosen == second.chosen
+  first.apply(action) == second.apply(action) and second == App { ..first, preview: second.preview }
 }

@@ -10,7 +10,7 @@ pub type Document { lines: List<Line> }
 type Line = other(Text) | entry(Entry)
 type Entry { slot: Slot, color: Rgb, before: Text, spelling: Text, after: Text }
 
-pub table Problem | message: Str {
+pub table Problem | message: LogLine {
   not_an_entry    | "expected a line such as red = #cc3333"
   unknown_name    | "expected background, foreground, or a name such as red or bright_red"
   bad_color       | "expected a color of six hex digits, such as #cc3333"

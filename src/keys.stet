@@ -2,6 +2,7 @@
 import extra/tui
 import ./app { Action }
 
+// Returns none for the keys that the terminal library handles, such as Ctrl-Z.
 pub table action_for(key: tui.Key, mods: tui.Mods) -> Action? {
   :left                    | :plain => :move(:left)
   :right                   | :plain => :move(:right)
@@ -23,5 +24,10 @@ pub table action_for(key: tui.Key, mods: tui.Mods) -> Action? {
   :escape                  | :plain => :deselect
   :char('u')               | :plain => :undo
   :char('U') or :char('r') | :plain => :redo
+  :char('w')               | :plain => :save
+  :char('s')               | :ctrl  => :save
+  :char('q')               | :plain => :quit
+  :char('y')               | :plain => :confirm
+  _                        | :plain => :other
   _                        | _      => none
 }

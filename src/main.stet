@@ -1,4 +1,4 @@
-// palette
+// palette [FILE]
 //
 // Edits a terminal color palette, and shows which pairs readers might struggle with.
 import cli
@@ -6,21 +6,61 @@ import io
 import screen_io { ScreenIo }
 import terminal
 import extra/term_ui as ui
-import ./app { App }
-import ./palette { Palette }
+import ./app { App, Request }
+import ./document
+import ./palette_file { PaletteFile }
 import ./view
 
-// Tunes a terminal color palette.
-data Options is cli.Cli {}
+// Tunes a terminal color palette, and warns of pairs that are hard to read or easy to confuse.
+data Options {
+  file: cli.File?,  // the palette, which needn't exist yet (default: palette.txt)
+}
+
+Options is cli.Cli { file as "FILE" }
+
+claim never uses files except [PaletteFile.open, PaletteFile.save]
 
 // How long the program has to finish after a signal such as SIGTERM.
 const time_to_stop = 5s
 
+// The mouse is left to the terminal, so that a color's code can be selected and copied.
+const screen_options = ui.Options { uses_mouse: false, uses_alt: false }
+
+type State { app: App, file: PaletteFile }
+
+fn open(path: Path) -> State {
+  file = PaletteFile.open(path)
+  missing = file.document.missing()
+  greeting = if file.text is none {
+    "This is a new file, so it begins with the starter palette. w saves it."
+  } else if missing.is_empty() {
+    ""
+  } else {
+    "The file lacks {missing.size.with_noun("color", "colors")}, taken from the starter: "
+      + missing.map(slot => slot.name).join(", ")
+  }
+
+  State { app: App.new(file.document.palette(), path.display(), greeting), file }
+}
+
+fn State.carry_out(edit self, request: Request) {
+  :save(save) = request else return ui.quit()
+  @file.save(save.palette, save.overwrites) catch e {
+    return match e {
+      palette_file.ChangedElsewhere(_) => @app.ask_to_overwrite()
+      io.Error(error) => @app.report("Not saved: {error}")
+    }
+  }
+
+  @app.mark_saved(save.palette)
+  if save.then_quits { ui.quit() }
+}
+
 // Takes over the terminal, runs the view until it ends, and then puts the terminal back.
-fn run_on_screen(edit app: App) -> ui.Ending {
+fn run_on_screen(edit state: State) -> ui.Ending {
   (ending, received) = terminal.full_screen(time_to_stop, screen => with ScreenIo = screen.io() {
-    ui.run(edit app, (edit draft, edit provider) => with ui.View = edit provider {
-      view.show(edit draft)
+    ui.run(edit state, screen_options, (edit draft, edit provider) => with ui.View = edit provider {
+      if view.show(edit draft.app) is some(request) { draft.carry_out(request) }
     })
   })
 
@@ -29,13 +69,30 @@ fn run_on_screen(edit app: App) -> ui.Ending {
   ending
 }
 
+// They're printed as lines of a palette file, so that they can be pasted back.
+fn print_unsaved(app: App) {
+  if app.unsaved().is_empty() { return }
+  Console.print("# These edits weren't saved:")
+  for slot in app.unsaved() { Console.print(document.entry_text(app.palette(), slot)) }
+}
+
 fn main() -> u8 {
-  _ = cli.read<Options>("palette") catch e { return cli.report(e) }
-  var app = App.new(Palette.starter())
-  ending = run_on_screen(edit app) catch e {
+  options = cli.read<Options>("palette") catch e { return cli.report(e) }
+  path: Path = if options.file is some(file) { file.path() } else { "palette.txt" }
+  var state = open(path) catch e {
+    return match e {
+      io.Error(error) => io.report(1, "palette: {error}")
+      document.BadLine(bad) =>
+        io.report(1, "palette: {path}, line {bad.number}: {bad.problem.message}")
+    }
+  }
+
+  ending = run_on_screen(edit state) catch e {
+    print_unsaved(state.app)
     return io.report(1, "palette: can't use the terminal: {e}")
   }
 
+  print_unsaved(state.app)
   match ending {
     :quit => 0
     :interrupted => 130  // as a shell reports Ctrl-C

@@ -1,34 +1,109 @@
 // These tests run the real main on a fake terminal. Time is simulated, so waiting takes no time.
 import sockets { FakeSignals }
-import system { FakeEnv, FakeLog, FakeStdin, FakeStdout }
+import system { FakeDisk, FakeEnv, FakeLog, FakeStdin, FakeStdout }
+import tasks
 import unix { FakeTerminal }
 
-with Env = FakeEnv.new(),
+with Env = FakeEnv { vars: Map(), arguments: ["dusk.txt"] },
+  Fs, Disk, FileInfo, FileControl = FakeDisk.new(),
   Log = FakeLog.new(),
   Signals = FakeSignals.new(),
   Stdin = FakeStdin { input: [], stays_open: true },
   Stdout, Console = FakeStdout.new(),
   Terminal = FakeTerminal.new()
 
-test "q quits, and the terminal is put back" {
-  // If the q were lost, the program would rightly keep running.
+const dusk = "# Dusk\nred = #ff0000  # errors\n"
+
+// Returns the exit code after these keys are typed.
+fn run_with(keys: Str) -> u8 {
+  // If a key were lost, the program would rightly keep running.
   run_as_written()
-  Stdin.after(2s, "q")
-  expect main() == 0 and Terminal.mode is :normal
-  expect Stdout.out.contains("Colors")
+  Stdin.after(1s, keys)
+  main()
 }
 
-test "Ctrl-C isn't a success" {
-  run_as_written()
-  Stdin.after(1s, "\x03")
-  expect main() == 130
+fn saved() -> Text { io.read_text("dusk.txt") }
+
+test "q quits, the terminal is put back, and nothing is written" {
+  expect run_with("q") == 0 and Terminal.mode is :normal
+  expect Stdout.out.contains("Colors") and not io.exists("dusk.txt")
 }
 
-test "the terminal is put back after SIGTERM" {
-  run_as_written()  // If the signal were lost, the program would rightly keep running.
-  Signals.after(1s, :term)
-  _ = main()
+test "Ctrl-C isn't a success" { expect run_with("\x03") == 130 }
+
+test "with no argument, the file is palette.txt" {
+  Env.arguments = []
+  expect run_with("wq") == 0
+  expect io.read_text("palette.txt").starts_with("background = #1b1e24\nblack = #2e333d\n")
+}
+
+test "a file is opened, edited and saved" {
+  io.save("dusk.txt", dusk)
+  expect run_with("lwq") == 0
+  expect saved().starts_with("# Dusk\nred = #f50000  # errors\nbackground = ")
+  expect not Stdout.out.contains("weren't saved")
+}
+
+test "what's saved is the same under every preview" {
+  io.save("dusk.txt", dusk)
+  expect run_with("v".repeat(each(1..6)) + "lwq") == 0
+  var expected = document.Document.parse("red = #f50000").palette()
+  expect document.Document.parse(saved()).palette() == expected
+}
+
+test "quitting with edits can save them" {
+  io.save("dusk.txt", dusk)
+  expect run_with(each("lqw", "l\x03w")) == 0 and saved().contains("#f50000")
+}
+
+test "edits that are given up are printed" {
+  io.save("dusk.txt", dusk)
+  (keys, code) = each(("lqy", 0), ("l\x03\x03", 130))
+  expect run_with(keys) == code and saved() == dusk
+  expect Stdout.out.ends_with("# These edits weren't saved:\nred = #f50000\n")
+}
+
+test "after SIGTERM, the terminal is put back and the edits are printed" {
+  Signals.after(2s, :term)
+  _ = run_with("l")
   expect Terminal.mode is :normal and Signals.exit_signal == :term
+  expect Stdout.out.ends_with("red = #de5851\n")
+}
+
+test "a save that fails says why, and doesn't quit" {
+  io.save("dusk.txt", dusk)
+  Fs.free_bytes = 0
+  Stdin.after(2s, "qy")
+  expect run_with("lqw") == 0 and saved() == dusk
+  expect Stdout.out.contains("Not saved: ") and Stdout.out.ends_with("red = #f50000\n")
+}
+
+test "a file that something else has changed is overwritten only after y" {
+  io.save("dusk.txt", dusk)
+  overwrites = each(false, true)
+  _ = tasks.map_index(2, task => {
+    if task == 0 {
+      return run_with(if overwrites { "lwyq" } else { "lww\x1bqy" })
+    }
+
+    _ = tasks.sleep(500ms)
+    io.save("dusk.txt", "# Theirs\n")
+    0
+  })
+
+  expect if overwrites { saved().contains("#f50000") } else { saved() == "# Theirs\n" }
+}
+
+test "a damaged file is refused and left alone" {
+  io.save("dusk.txt", "# Dusk\nred = #ff00\n")
+  expect main() == 1 and saved() == "# Dusk\nred = #ff00\n"
+  expect Log.lines.any(line => line.contains("line 2: expected a color of six hex digits"))
+}
+
+test "a file that can't be read isn't taken for a new one" {
+  io.save("dusk.txt", dusk)
+  Fs.denied = ["dusk.txt"]
+  expect main() == 1 and Log.lines.any(line => line.contains("dusk.txt"))
 }
 
 test "it says so if there's no terminal" {

@@ -1,16 +1,34 @@
 // Lays out the screen, and passes keys to the app.
 import extra/term_ui as ui
 import extra/tui { Style }
-import ./app { App }
+import ./app { Action, App, Request }
 import ./keys
 import ./panels/comparison
+import ./panels/dialogs
 import ./panels/ranking
 import ./panels/sample
 import ./panels/swatches
 import ./panels/tuner
 
 // This runs again after every key, so the state changes only inside a handler.
-pub fn show(edit app: App) {
+pub fn show(edit app: App) -> Request? {
+  var request: Request? = none
+  ui.intercept_keys(event => {
+    :key(key, mods) = event else return false
+
+    // Ctrl-C asks once if there are edits, and is otherwise left to interrupt the program.
+    asks_first =
+      key is :char('c') and mods is :ctrl and app.dialog != :quit and not app.unsaved().is_empty()
+    action: Action? = if asks_first { :quit } else { keys.action_for(key, mods) }
+    request = app.apply(action else return false)
+    true
+  })
+
+  draw(app)
+  request
+}
+
+fn draw(app: App) {
   ui.with_size((columns, rows) => {
     header(app)
     swatches.show(app, swatch_height: max(rows / 14, 1))
@@ -27,17 +45,13 @@ pub fn show(edit app: App) {
     ui.label(app.message)
   })
 
-  if ui.is_pressed(:char('q')) { ui.quit() }
-  ui.on_event(event => {
-    :key(key, mods) = event else return false
-    app.apply(keys.action_for(key, mods) else return false)
-    true
-  })
+  if app.dialog is some(dialog) { dialogs.show(app, dialog) }
 }
 
 fn header(app: App) {
   ui.row(() => {
-    ui.spacer()
+    mark = if app.unsaved().is_empty() { "" } else { " (edited)" }
+    ui.label(" {app.file_name}{mark}", style: Style { bold: true }, width: :fill)
     is_simulated = app.preview is not :typical
     ui.label(" Preview: {app.preview.description} ", style: Style { reverse: is_simulated })
   })

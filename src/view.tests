@@ -9,9 +9,9 @@ const right = "\x1b[C"
 const down = "\x1b[B"
 
 fn frame_after(typed: Str, size: (Int, Int) = (80, 24)) -> Frame {
-  var app = App.new(Palette.starter()), session = ui.Session.new(size)
+  var app = App.new(Palette.starter(), "dusk.txt"), session = ui.Session.new(size)
   session.send_keys(typed)
-  session.render((edit provider) => with ui.View = edit provider { show(edit app) })
+  session.render((edit provider) => with ui.View = edit provider { _ = show(edit app) })
 }
 
 fn screen_after(typed: Str) -> Text { frame_after(typed).text() }
@@ -129,4 +129,11 @@ test "a pair stays side by side while it's mended, and then n goes on from where
   expect screen_after("nnx").contains("green #6fa04a")
     and screen_after("nnxx").contains("red #e0605a")
   expect screen_after(mend + "n").contains("(2 of ") and screen_after(mend + "p").contains("(1 of ")
+}
+
+test "edits are marked until they're undone, and quitting with them asks first" {
+  expect screen_after("l").contains("dusk.txt (edited)")
+    and not screen_after("lu").contains("edited")
+  expect screen_after("lq").contains("You've edited 1 color without saving.")
+  expect screen_after("lql") == screen_after("l")
 }
