@@ -41,11 +41,12 @@ pub type Action =
   | redo
   | save
   | quit
+  | help
   | confirm
   // A key that has no job, apart from closing a dialog.
   | other
 
-pub type Dialog = quit | overwrite
+pub type Dialog = help | quit | overwrite
 
 // What the app asks of the world outside it.
 pub type Request = save(Save) | quit
@@ -121,6 +122,7 @@ pub fn App.apply(edit self, action: Action) -> Request? {
     }
     :save => return :save(Save { palette: @palette() })
     :quit => if @palette() == @saved { return :quit } else { @dialog = :quit }
+    :help => @dialog = :help
     :confirm | :other => {}
   }
 

@@ -27,6 +27,7 @@ pub table action_for(key: tui.Key, mods: tui.Mods) -> Action? {
   :char('w')               | :plain => :save
   :char('s')               | :ctrl  => :save
   :char('q')               | :plain => :quit
+  :char('?')               | :plain => :help
   :char('y')               | :plain => :confirm
   _                        | :plain => :other
   _                        | _      => none

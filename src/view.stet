@@ -5,6 +5,7 @@ import ./app { Action, App, Request }
 import ./keys
 import ./panels/comparison
 import ./panels/dialogs
+import ./panels/help
 import ./panels/ranking
 import ./panels/sample
 import ./panels/swatches
@@ -42,7 +43,7 @@ fn draw(app: App) {
       comparison.show(app)
     })
 
-    ui.label(app.message)
+    footer(app, columns, rows)
   })
 
   if app.dialog is some(dialog) { dialogs.show(app, dialog) }
@@ -55,4 +56,11 @@ fn header(app: App) {
     is_simulated = app.preview is not :typical
     ui.label(" Preview: {app.preview.description} ", style: Style { reverse: is_simulated })
   })
+}
+
+// On a short screen, a message takes the place of the keys.
+fn footer(app: App, columns: Size, rows: Size) {
+  has_room = rows >= 24
+  if has_room or not app.message.is_empty() { ui.label(" {app.message}") }
+  if has_room or app.message.is_empty() { help.key_line(columns) }
 }

@@ -137,3 +137,10 @@ test "edits are marked until they're undone, and quitting with them asks first" 
   expect screen_after("lq").contains("You've edited 1 color without saving.")
   expect screen_after("lql") == screen_after("l")
 }
+
+test "the keys are on show, and ? explains them until the next key" {
+  expect screen_after("").contains("←↑↓→ color") and screen_after("").contains("q quit")
+  expect frame_after("", size: (40, 20)).text().contains("? help")
+  expect screen_after("?").contains("choose a color") and screen_after("?").contains("approximate.")
+  expect screen_after("?z") == screen_after("")
+}

@@ -1,9 +1,11 @@
 // The boxes that cover the editor until the next key.
 import extra/term_ui as ui
 import ../app { App, Dialog }
+import ./help
 
 pub fn show(app: App, dialog: Dialog) {
   match dialog {
+    :help => help.show()
     :quit => question("Unsaved edits", [
       "You've edited {app.unsaved().size.with_noun("color", "colors")} without saving.",
       "",

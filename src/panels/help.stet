@@ -1,0 +1,51 @@
+// The keys, and what the numbers mean.
+import extra/term_ui as ui
+import extra/tui { Run, Style }
+
+const reminders = [
+  ("←↑↓→", "color"),
+  ("h s l", "nudge"),
+  ("v", "vision"),
+  ("n p", "warnings"),
+  ("u", "undo"),
+  ("w", "save"),
+  ("?", "help"),
+  ("q", "quit"),
+]
+
+const all_keys = [
+  ("arrows", "choose a color"),
+  ("h s l", "lower its hue, saturation or lightness"),
+  ("H S L", "raise them"),
+  ("f", "switch between coarse and fine steps"),
+  ("v V", "preview the next or previous kind of vision"),
+  ("n p", "select the next or previous warning (Tab too)"),
+  ("x", "choose the other color of the pair"),
+  ("Esc", "deselect the warning"),
+  ("u r", "undo, redo"),
+  ("w q", "save, quit"),
+]
+
+// A narrow screen keeps the last ones, since ? leads to the rest.
+pub fn key_line(columns: Size) {
+  var runs = List<Run>()
+  for (keys, job) in reminders[if columns < 80 { 5 } else { 0 }..] {
+    runs.push(Run { text: " {keys}", style: Style { bold: true } })
+    runs.push(Run { text: " {job} " })
+  }
+
+  ui.styled_text(runs, wraps: false)
+}
+
+pub fn show() {
+  ui.dialog("help", "Help", width: :fixed(64), () => {
+    for (keys, job) in all_keys { ui.label("{keys.pad_end(8)}{job}") }
+    ui.separator()
+    ui.text(
+      "A contrast under 4.5:1 is hard to read, and colors under ΔE 10 apart are easy to confuse. "
+        + "Warnings cover every vision, whichever is previewed. Each names the one that does worst, "
+        + "and +2 means that two more have trouble. Pairs that are often alike on purpose are dimmed "
+        + "and come last. The simulations are approximate."
+    )
+  })
+}
