@@ -58,9 +58,10 @@ fn State.carry_out(edit self, request: Request) {
 
 // Takes over the terminal, runs the view until it ends, and then puts the terminal back.
 fn run_on_screen(edit state: State) -> ui.Ending {
+  support = terminal.palette(:output)
   (ending, received) = terminal.full_screen(time_to_stop, screen => with ScreenIo = screen.io() {
     ui.run(edit state, screen_options, (edit draft, edit provider) => with ui.View = edit provider {
-      if view.show(edit draft.app) is some(request) { draft.carry_out(request) }
+      if view.show(edit draft.app, support) is some(request) { draft.carry_out(request) }
     })
   })
 

@@ -3,6 +3,7 @@ import sockets { FakeSignals }
 import system { FakeDisk, FakeEnv, FakeLog, FakeStdin, FakeStdout }
 import tasks
 import unix { FakeTerminal }
+import extra/tui
 
 with Env = FakeEnv { vars: Map(), arguments: ["dusk.txt"] },
   Fs, Disk, FileInfo, FileControl = FakeDisk.new(),
@@ -26,7 +27,7 @@ fn saved() -> Text { io.read_text("dusk.txt") }
 
 test "q quits, the terminal is put back, and nothing is written" {
   expect run_with("q") == 0 and Terminal.mode is :normal
-  expect Stdout.out.contains("Colors") and not io.exists("dusk.txt")
+  expect Stdout.out.contains("Warnings") and not io.exists("dusk.txt")
 }
 
 test "Ctrl-C isn't a success" { expect run_with("\x03") == 130 }
@@ -109,4 +110,35 @@ test "a file that can't be read isn't taken for a new one" {
 test "it says so if there's no terminal" {
   Terminal.attached = false
   expect main() == 1 and Log.lines.any(line => line.contains("can't use the terminal"))
+}
+
+// Returns what a terminal with this variable shows after a few keys.
+fn screen_with(name: Str, value: Str) -> Text {
+  Env.vars = Map.of_pairs([("TERM", "xterm")])
+  Env.vars[name] = value
+  start = Stdout.out.size
+  Stdin.after(3s, "qy")
+  shown = tasks.map_index(2, task => {
+    if task == 0 { return "{run_with("nnvl")}" }
+    _ = tasks.sleep(2s)
+    var pane = tui.Pane.new(80, 24, 0)
+    _ = pane.push(Stdout.out[start..])
+    pane.frame(0).text()
+  })
+
+  shown[1]
+}
+
+test "a terminal with fewer colors says so, and shows the same numbers" {
+  (name, value, notice) = each(
+    ("TERM", "xterm-256color", "this terminal has 256"),
+    ("TERM", "xterm", "this terminal has 16"),
+    ("NO_COLOR", "1", "Colors are off"),
+  )
+
+  exact = screen_with("COLORTERM", "truecolor")
+  limited = screen_with(name, value)
+  expect exact.contains("4.46:1") and exact.contains("ΔE 0.8") and not exact.contains("terminal")
+  expect limited.lines()[1].contains(notice)
+  expect limited.lines()[2..] == exact.lines()[2..]
 }

@@ -1,4 +1,5 @@
 // Lays out the screen, and passes keys to the app.
+import colors { ColorSupport }
 import extra/term_ui as ui
 import extra/tui { Style }
 import ./app { Action, App, Request }
@@ -12,7 +13,7 @@ import ./panels/swatches
 import ./panels/tuner
 
 // This runs again after every key, so the state changes only inside a handler.
-pub fn show(edit app: App) -> Request? {
+pub fn show(edit app: App, support: ColorSupport) -> Request? {
   var request: Request? = none
   ui.intercept_keys(event => {
     :key(key, mods) = event else return false
@@ -25,14 +26,14 @@ pub fn show(edit app: App) -> Request? {
     true
   })
 
-  draw(app)
+  draw(app, support)
   request
 }
 
-fn draw(app: App) {
+fn draw(app: App, support: ColorSupport) {
   ui.with_size((columns, rows) => {
     header(app)
-    swatches.show(app, swatch_height: max(rows / 14, 1))
+    swatches.show(app, support, swatch_height: max(rows / 14, 1))
     ui.row(height: :fixed(if rows < 32 { 6 } else { 9 }), () => {
       tuner.show(app)
       if columns >= 64 { sample.show(app) }

@@ -1,4 +1,5 @@
 // The grid of swatches, with the normal colors above the bright ones.
+import colors { ColorSupport }
 import extra/term_ui as ui
 import extra/tui { Frame, Style }
 import ../app { App }
@@ -6,8 +7,15 @@ import ../contrast
 import ../palette { Slot, grid_columns }
 import ./paint { Box }
 
-pub fn show(app: App, swatch_height: Size) {
-  ui.panel("Colors, and their contrast against the background", () => {
+table title(support: ColorSupport) -> Str {
+  :true_color         => "Colors, and their contrast against the background"
+  :ansi256            => "Approximate colors (this terminal has 256), exact contrast"
+  :ansi16             => "Approximate colors (this terminal has 16), exact contrast"
+  :no_color or :plain => "Colors are off in this terminal, but the contrast is exact"
+}
+
+pub fn show(app: App, support: ColorSupport, swatch_height: Size) {
+  ui.panel(title(support), () => {
     ui.canvas(height: :fixed(2 * swatch_height + 3), (edit frame) => {
       for slot in Slot.all { draw_swatch(edit frame, app, slot, swatch_height) }
     })
