@@ -48,7 +48,7 @@ fn State.carry_out(edit self, request: Request) {
   @file.save(save.palette, save.overwrites) catch e {
     return match e {
       palette_file.ChangedElsewhere(_) => @app.ask_to_overwrite()
-      io.Error(error) => @app.report("Not saved: {error}")
+      io.Error(error) => @app.report("Not saved: {error.reason}")
     }
   }
 

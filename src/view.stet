@@ -41,7 +41,7 @@ fn draw(app: App, support: ColorSupport) {
 
     ui.row(height: :fill, () => {
       ranking.show(app)
-      comparison.show(app)
+      comparison.show(app, width: max(columns * 2 / 5, comparison.min_width))
     })
 
     footer(app, columns, rows)
@@ -52,8 +52,9 @@ fn draw(app: App, support: ColorSupport) {
 
 fn header(app: App) {
   ui.row(() => {
-    mark = if app.unsaved().is_empty() { "" } else { " (edited)" }
-    ui.label(" {app.file_name}{mark}", style: Style { bold: true }, width: :fill)
+    // This comes first, where a long name can't push it off the screen.
+    mark = if app.unsaved().is_empty() { "" } else { "(edited) " }
+    ui.label(" {mark}{app.file_name}", style: Style { bold: true }, width: :fill)
     is_simulated = app.preview is not :typical
     ui.label(" Preview: {app.preview.description} ", style: Style { reverse: is_simulated })
   })

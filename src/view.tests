@@ -134,7 +134,7 @@ test "a pair stays side by side while it's mended, and then n goes on from where
 }
 
 test "edits are marked until they're undone, and quitting with them asks first" {
-  expect screen_after("l").contains("dusk.txt (edited)")
+  expect screen_after("l").contains("(edited) dusk.txt")
     and not screen_after("lu").contains("edited")
   expect screen_after("lq").contains("You've edited 1 color without saving.")
   expect screen_after("lql") == screen_after("l")
@@ -145,4 +145,34 @@ test "the keys are on show, and ? explains them until the next key" {
   expect frame_after("", size: (40, 20)).text().contains("? help")
   expect screen_after("?").contains("choose a color") and screen_after("?").contains("approximate.")
   expect screen_after("?z") == screen_after("")
+}
+
+test "a small screen still shows the pair, as its worst visions see it" {
+  frame = frame_after("nn", size: (56, 20))
+  expect frame.text().contains("ΔE 1.2 !") and not frame.text().contains("blue-blind")
+  expect frame.text().contains("red/green")
+  seen = paint.terminal_color(Vision.deuteranopia.sees(Rgb(0x6fa04a)))
+  expect frame.runs().any(row => row.any(run => run.style.background == seen))
+}
+
+test "any keys can be pressed, with any palette, on a screen of any size" (
+  palette: Palette,
+  choices: [u8; 12],
+  columns: u8,
+  rows: u8,
+) {
+  set_time_limit(120s)
+  strokes = ["\x1b[D", right, down, "\x1b"] + "hHsSlLfvVnpxurwqy?z".char_list().map(key => "{key}")
+  var app = App.new(palette, "dusk.txt"), session = ui.Session.new((columns, rows % 64))
+  for choice in choices {
+    session.send_keys(strokes[choice % strokes.size])
+    _ = session.render((edit provider) => with ui.View = edit provider {
+      _ = show(edit app, :true_color)
+    })
+  }
+
+  // This closes any dialog.
+  _ = app.apply(:deselect)
+  for _ in choices { _ = app.apply(:undo) }
+  expect app.palette() == palette
 }

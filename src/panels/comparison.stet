@@ -9,24 +9,28 @@ import ./paint { Box }
 const label_width = 12
 const score_width = 10
 
-pub fn show(app: App) {
-  pair = app.compared()
-  ui.panel("{pair.first.label} | {pair.second.label}", width: :weighted(17), () => {
-    ui.canvas((edit frame) => {
-      // Rows that the visions don't need go to a large view of the preview.
-      top = max(frame.rows - Vision.all.size, 0)
-      if top > 1 {
-        draw_pair(edit frame, app, app.preview, Box {
-          column: 0,
-          row: 0,
-          width: frame.columns,
-          height: top - 1,
-        })
-      }
+// In a narrower panel, there'd be too little left of the colors.
+pub const min_width = 34
 
-      for at, vision in Vision.all { draw_vision(edit frame, app, vision, top + at) }
-    })
+pub fn show(app: App, width: Size) {
+  pair = app.compared()
+  ui.panel("{pair.first.label} | {pair.second.label}", width: :fixed(width), () => {
+    ui.canvas((edit frame) => draw(edit frame, app))
   })
+}
+
+fn draw(edit frame: Frame, app: App) {
+  // Rows that the visions don't need go to a large view of the preview.
+  top = max(frame.rows - Vision.all.size, 0)
+  if top > 1 {
+    large = Box { column: 0, row: 0, width: frame.columns, height: top - 1 }
+    draw_pair(edit frame, app, app.preview, large)
+  }
+
+  // If they don't all fit, those that do best are the ones to leave out.
+  worst = Vision.all.sorted_by(vision => app.compared().score(app.palette(), vision))
+  shown = Vision.all.filter(vision => worst.first_items(frame.rows).has(vision))
+  for at, vision in shown { draw_vision(edit frame, app, vision, top + at) }
 }
 
 fn draw_vision(edit frame: Frame, app: App, vision: Vision, row: Int) {

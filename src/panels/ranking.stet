@@ -17,7 +17,7 @@ pub fn show(app: App) {
   ranked = app.warnings()
   selected = app.selected_row(ranked)
   count = if selected is some(row) { "{row + 1} of {ranked.size}" } else { "{ranked.size}" }
-  ui.panel("Warnings, worst first ({count})", width: :weighted(23), () => {
+  ui.panel("Warnings, worst first ({count})", width: :fill, () => {
     if ranked.is_empty() { return ui.text("Every pair is clear in every simulation.") }
 
     ui.canvas((edit frame) => {
