@@ -37,6 +37,9 @@ test "each color shows its contrast, and a low one is marked" {
   screen = screen_after("")
   expect screen.contains("contrast   4.76:1 AA")
   expect screen.contains("1.31 !") and screen.contains("16.69")
+
+  // Red passes for typical vision, but not for the red-blind. Green passes for everyone.
+  expect screen.contains("4.76 !") and not screen.contains("5.40 !")
 }
 
 // The starter's red is hsl(2.7 68.4% 61.6%).

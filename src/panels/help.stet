@@ -45,7 +45,7 @@ pub fn show() {
       "A contrast under 4.5:1 is hard to read, and colors under ΔE 10 apart are easy to confuse. "
         + "Warnings cover every vision, whichever is previewed. Each names the one that does worst, "
         + "and +2 means that two more have trouble. Pairs that are often alike on purpose are dimmed "
-        + "and come last. The simulations are approximate."
+        + "and come last. A ! marks trouble for any vision. The simulations are approximate."
     )
   })
 }

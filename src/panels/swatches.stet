@@ -4,7 +4,9 @@ import extra/term_ui as ui
 import extra/tui { Frame, Style }
 import ../app { App }
 import ../contrast
+import ../pair { Pair }
 import ../palette { Slot, grid_columns }
+import ../warnings
 import ./paint { Box }
 
 table title(support: ColorSupport) -> Str {
@@ -29,7 +31,9 @@ fn draw_swatch(edit frame: Frame, app: App, slot: Slot, height: Size) {
   box = Box { column: left + 1, row: top, width: right - left - 1, height }
   if slot.row() == 0 {
     heading = if slot is :background { "bg / fg" } else { slot.name }
-    frame.put(box.column, 0, paint.fit(heading, box.width), Style {})
+    frame.put(box.column, 0, paint.fit(heading, box.width), Style {
+      bold: slot.column() == app.chosen.column(),
+    })
   }
 
   paint.fill(edit frame, box, app.shown(slot))
@@ -38,8 +42,9 @@ fn draw_swatch(edit frame: Frame, app: App, slot: Slot, height: Size) {
   }
 
   if slot is not :background {
+    // The number is the real color's, and the mark is for any vision's.
     ratio = app.palette().contrast(slot)
-    is_low = ratio < contrast.readable
+    is_low = warnings.check(app.palette(), Pair { first: :background, second: slot }) is not none
     caption = contrast.text(ratio) + if is_low { " !" } else { "" }
     frame.put(box.column, top + height, paint.fit(caption, box.width), Style { bold: is_low })
   }
