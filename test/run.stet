@@ -1,7 +1,8 @@
 // Types into the built program, PROGRAM, on a terminal of its own, and checks what it draws.
 //
-// Keep this to starting, a key or two and quitting. Test whole screens with a ui.Session.
+// It opens, edits and saves a real file. Whole screens are tested in src/view.tests.
 import exec
+import io
 import net
 import settings
 import tasks
@@ -25,16 +26,27 @@ fn main() {
     input_permit: exec.any_input(),
   }
 
-  // To pass arguments, write "{program} ARG" in place of `program`.
-  :started(child) = exec.start(program, options) else panic("it didn't start")
+  // Far more than anyone would write, all of which has to survive the save.
+  comments = "# a comment\n".repeat(10_000)
+  io.make_folders("themes")
+  io.save("themes/dusk.txt", "{comments}green = #00ff00  # success\n")
+
+  :started(child) = exec.start("{program} themes/dusk.txt", options) else panic("it didn't start")
   terminal = Exec.stream(child, :input) else panic("it has no terminal")
   var screen = tui.Pane.new(80, 24, 0)
   wait_for(terminal, edit screen, "red #e0605a")
   terminal.add("\x1b[C".bytes)
-  wait_for(terminal, edit screen, "green #6fa04a")
+  wait_for(terminal, edit screen, "green #00ff00")
+
+  // This previews a simulation, darkens the green twice and undoes one of those.
+  terminal.add("vvlluw".bytes)
+  wait_for(terminal, edit screen, "Saved.")
   terminal.add("q".bytes)
 
   // Read to the end, since it can't end while the terminal's buffer is full.
   while tasks.limit_waits(10s, () => terminal.next()) is not none {}
   if not exec.wait_for_end(child) is :exited(0) { panic("it didn't end cleanly") }
+  if not io.read_text("themes/dusk.txt").starts_with("{comments}green = #00f500  # success\n") {
+    panic("it didn't save the real green in its place")
+  }
 }
