@@ -85,6 +85,8 @@ pub fn App.apply(edit self, action: Action) -> Request? {
   // Only a nudge, an undo or a redo changes a color.
   claim action is :raise(_) | :lower(_) | :undo | :redo or @draft == old @draft
 
+  claim if action is :save and (old @dialog) is none { result is some(:save(_)) }
+
   // A save is of the real colors, and overwrites someone else's changes only after a yes.
   claim if result is some(:save(save)) {
     save.palette == old @draft.palette
