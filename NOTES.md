@@ -15,3 +15,20 @@
 5. Undo gives me back exactly what I had, and a nudge changes only the color that I chose.
 6. What I save opens again as the same colors, and saving never damages my file.
 7. My edits aren't thrown away without my being told.
+
+## Other rules
+- Warnings are ranked by how far their worst score is from passing, as a share of the way from
+  identical colors to the threshold. That puts contrast and ΔE on one scale.
+- The pairs that come last, dimmed, are a color and its bright version, and the black or white that's
+  nearest to the background or the foreground.
+- Scores are rounded down, so a pair that fails never shows a passing number.
+- The contrast under a swatch is always the real color's. Its ! means that some vision has trouble.
+- A coarse step is 5° of hue, 5% of saturation or 2% of lightness. A fine one is 1°, 1% or 0.5%.
+- A color keeps its hue and saturation on the way through gray, black or white, until you quit.
+- Undo has no limit, reaches back past a save, and chooses the color that it changes.
+- A selected pair stays side by side until Esc or another warning, even once it's been mended.
+- A file with an unknown name, a repeated name or a color that isn't #rrggbb is refused with its line
+  number, and exit code 1.
+- If something else has changed the file, saving asks first. Overwriting drops all of that change.
+- With unsaved edits, q and Ctrl-C ask first, and a second Ctrl-C quits. Edits that are given up, or
+  cut short by a signal, are printed as lines of a palette file. Closing the terminal loses them.
