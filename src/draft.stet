@@ -1,5 +1,4 @@
 // The palette that's being edited, and its history.
-import arrays
 import ./hsl { Channel, Hsl }
 import ./palette { Palette, Slot, slot_count }
 import ./rgb { Rgb }
@@ -19,7 +18,9 @@ type Edit { slot: Slot, color: Rgb, tuning: Hsl }
 pub fn Draft.new(palette: Palette) -> Draft {
   claim result.palette == palette
 
-  Draft { palette, tunings: arrays.map(palette.colors, color => Hsl.from_rgb(color)) }
+  var tunings = [Hsl { hue: 0, saturation: 0, lightness: 0 }; slot_count]
+  for at, color in palette.colors { tunings[at] = Hsl.from_rgb(color) }
+  Draft { palette, tunings }
 }
 
 pub fn Draft.tuning(self, slot: Slot) -> Hsl { @tunings[Int(slot)] }

@@ -1,5 +1,4 @@
 // A terminal's 18 colors: the background, the foreground and the 16 ANSI colors.
-import arrays
 import ./contrast
 import ./rgb { Rgb }
 
@@ -48,7 +47,9 @@ pub data Palette { colors: [Rgb; slot_count] }
 
 // The palette that a new file starts from.
 pub fn Palette.starter() -> Palette {
-  Palette { colors: arrays.map(Slot.all, slot => Rgb(slot.starter)) }
+  var colors = [Rgb(0); slot_count]
+  for at, slot in Slot.all { colors[at] = Rgb(slot.starter) }
+  Palette { colors }
 }
 
 pub fn Palette.get(self, slot: Slot) -> Rgb { @colors[Int(slot)] }
