@@ -67,7 +67,17 @@ pub fn App.unsaved(self) -> List<Slot> {
 pub fn App.shown(self, slot: Slot) -> Rgb { @preview.sees(@palette().get(slot)) }
 
 // These are worked out each time, so they can't be stale.
-pub fn App.warnings(self) -> List<Warning> { warnings.rank(@palette()) }
+pub fn App.warnings(self) -> List<Warning> {
+  // The list is the whole ranking of the colors as they are now, whatever is previewed or selected.
+  claim result == warnings.rank(@draft.palette)
+
+  // So no reader's trouble goes without a warning.
+  claim every pair: Pair, vision: Vision {
+    if pair.troubles(@draft.palette, vision) { result.any(warning => warning.pair == pair) }
+  }
+
+  warnings.rank(@palette())
+}
 
 pub fn App.selected_row(self, ranked: [Warning]) -> Size? {
   pair = try @selection?.pair

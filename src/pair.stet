@@ -28,6 +28,17 @@ pub fn Pair.measure(self) -> Measure {
 }
 
 pub fn Pair.score(self, palette: Palette, vision: Vision) -> Int {
+  // Both colors are taken as this vision sees them. Two colors of text are scored by their ΔE
+  // alone, so their contrast with each other plays no part.
+  claim {
+    (one, other) = (vision.sees(palette.get(@first)), vision.sees(palette.get(@second)))
+    if @first is :background {
+      result == contrast.ratio(one, other)
+    } else {
+      result == difference.between(one, other)
+    }
+  }
+
   (first, second) = (vision.sees(palette.get(@first)), vision.sees(palette.get(@second)))
   match @measure() {
     :contrast => contrast.ratio(first, second)
@@ -36,6 +47,9 @@ pub fn Pair.score(self, palette: Palette, vision: Vision) -> Int {
 }
 
 pub fn Pair.troubles(self, palette: Palette, vision: Vision) -> Bool {
+  // The thresholds are the ones that users are told: a contrast of 4.5:1, and a ΔE of 10.
+  claim result == (@score(palette, vision) < if @first is :background { 450 } else { 100 })
+
   @score(palette, vision) < @measure().passing
 }
 

@@ -43,6 +43,25 @@ fn Warning.clarity(self) -> Int {
   1000 * (@score - measure.lowest) / (measure.passing - measure.lowest)
 }
 
+// The same scale with no rounding, for claims. A contrast passes 350 hundredths above that of
+// identical colors, and a ΔE passes 100 tenths above, so 35,000 just passes in either.
+spec fn exact_clarity(warning: Warning) -> Int {
+  if warning.pair.first is :background { (warning.score - 100) * 100 } else { warning.score * 350 }
+}
+
+spec fn may_precede(earlier: Warning, later: Warning) -> Bool {
+  if earlier.is_often_meant == later.is_often_meant {
+    exact_clarity(earlier) <= exact_clarity(later)
+  } else {
+    later.is_often_meant
+  }
+}
+
+// Rounding never makes two warnings tie if one of them is worse.
+proof fn clarity_keeps_order(one: Warning, other: Warning) {
+  claim if one.clarity() <= other.clarity() { exact_clarity(one) <= exact_clarity(other) }
+}
+
 fn all_pairs() -> List<Pair> {
   claim every pair: Pair { result.has(pair) }
 
@@ -71,7 +90,19 @@ pub fn rank(palette: Palette) -> List<Warning> {
       and warning.score == warning.pair.score(palette, warning.vision)
   }
 
+  // No vision does worse than that one.
+  claim every warning in result {
+    every vision: Vision { warning.score <= warning.pair.score(palette, vision) }
+  }
+
+  // The worst comes first, except that pairs which are often meant come after all the others.
+  claim every at in 1..result.size { may_precede(result[at - 1], result[at]) }
+
   var warnings = all_pairs().filter_map(pair => check(palette, pair))
   warnings.sort_by(warning => (warning.is_often_meant, warning.clarity()))
+  prove every at in 1..warnings.size { may_precede(warnings[at - 1], warnings[at]) } by {
+    clarity_keeps_order(warnings[at - 1], warnings[at])
+  }
+
   warnings
 }

@@ -74,6 +74,34 @@ test "the worst comes first, whichever its measure, and pairs that are often mea
   expect warnings[..meant].map(warning => warning.clarity()).is_sorted()
 }
 
+test "a contrast and a ΔE that are as far from passing rank the same" {
+  (contrast_score, difference_score) = each((100, 0), (135, 10), (275, 50), (415, 90))
+  faint = Warning {
+    pair: Pair { first: :background, second: :red },
+    vision: :typical,
+    score: contrast_score,
+    troubled: 1,
+    is_often_meant: false,
+  }
+
+  alike = Warning { ..faint, pair: red_and_green, score: difference_score }
+  expect faint.clarity() == alike.clarity()
+}
+
+test "only these pairs are put last, since that could bury any other" {
+  (background, black_and_white) = each(
+    (0x1b1e24, "background/black white/foreground foreground/bright_white"),
+    (0xffffff, "background/white background/bright_white black/foreground"),
+  )
+
+  palette = starter_with([(:background, u32(background))])
+  for pair in all_pairs() {
+    is_bright_version = pair.second.name == "bright_{pair.first.name}"
+    is_listed = black_and_white.words().has("{pair.first.name}/{pair.second.name}")
+    expect pair.is_often_meant(palette) == (is_bright_version or is_listed)
+  }
+}
+
 test "which black or white is meant to match depends on the background" {
   (dark, light) = (Palette.starter(), starter_with([(:background, 0xffffff)]))
   black = Pair { first: :background, second: :black }
