@@ -1,5 +1,6 @@
 import ./contrast
 import ./difference
+import ./hsl { Hsl }
 import ./rgb { Rgb }
 
 const red_and_green = Pair { first: :red, second: :green }
@@ -49,6 +50,83 @@ test "a blue and an orange that are equally bright aren't confusable, at any bri
 
 fn range_of_oranges() -> List<Rgb> {
   List.filled_by(256, level => Rgb { red: u8(level), green: u8(level / 2), blue: 0 })
+}
+
+table Family | degrees: Int {
+  red        | 0
+  orange     | 30
+  yellow     | 60
+  green      | 120
+  cyan       | 180
+  azure      | 210
+  blue       | 240
+  purple     | 270
+  magenta    | 300
+}
+
+// Returns the darkest color of this family that's as bright as this gray.
+fn Family.as_bright_as(self, gray: u8, saturation: hsl.Amount) -> Rgb {
+  wanted = contrast.luminance(Rgb { red: gray, green: gray, blue: gray })
+  shades = List.filled_by(1001, step => {
+    Hsl { hue: 100 * @degrees, saturation, lightness: 10 * step }.to_rgb()
+  })
+
+  shades[shades.partition_point(shade => contrast.luminance(shade) < wanted)]
+}
+
+// Returns palettes, from dark to pale and from muted to vivid, whose slots take turns between two
+// equally bright colors.
+fn equally_bright(one: Family, other: Family) -> List<Palette> {
+  var palettes = List<Palette>()
+  for saturation in [7000, 10_000] {
+    for gray in 64..=208 by 24 {
+      both = [one, other].map(family => family.as_bright_as(u8(gray), saturation))
+      expect contrast.ratio(both[0], both[1]) <= 101
+      var palette = Palette.starter()
+      for at in 0..slot_count { palette.colors[at] = both[at % 2] }
+      palettes.push(palette)
+    }
+  }
+
+  palettes
+}
+
+test "equally bright hues that every vision tells apart aren't confusable, in any slots" {
+  (one, other) = each(
+    (Family.red, Family.azure),
+    (Family.red, Family.blue),
+    (Family.orange, Family.cyan),
+    (Family.orange, Family.azure),
+    (Family.yellow, Family.cyan),
+    (Family.yellow, Family.blue),
+    (Family.yellow, Family.magenta),
+    (Family.green, Family.blue),
+    (Family.green, Family.purple),
+    (Family.green, Family.magenta),
+  )
+
+  for palette in equally_bright(one, other) {
+    for Warning { pair, .. } in rank(palette) {
+      expect pair.first is :background or palette.get(pair.first) == palette.get(pair.second)
+    }
+  }
+}
+
+test "typical vision tells any two of the six main hues apart, though they're equally bright" {
+  families: List<Family> = [:red, :yellow, :green, :cyan, :blue, :magenta]
+  for at, one in families {
+    for other in families[at + 1..] {
+      for palette in equally_bright(one, other) {
+        expect not red_and_green.troubles(palette, :typical)
+      }
+    }
+  }
+}
+
+test "an equally bright red and green are confusable for the green-blind, but not the blue-blind" {
+  palettes = equally_bright(:red, :green)
+  expect palettes.any(palette => red_and_green.troubles(palette, :deuteranopia))
+  expect not palettes.any(palette => red_and_green.troubles(palette, :tritanopia))
 }
 
 test "a contrast of 4.5 is the line" {
