@@ -21,6 +21,8 @@ pub type App {
   // What there is to say about the last action.
   pub readonly message: Text = "",
 }
+  // Only an action touches the colors or their history, so undo reaches back past a save.
+  claim every pub method except [apply] { @draft == old @draft }
 
 // The selected warning follows its pair as nudges reorder the list, and stays on show once it's
 // been mended. `row` is where it was when it was selected.
@@ -94,6 +96,13 @@ pub fn App.compared(self) -> Pair {
 pub fn App.apply(edit self, action: Action) -> Request? {
   // Only a nudge, an undo or a redo changes a color.
   claim action is :raise(_) | :lower(_) | :undo | :redo or @draft == old @draft
+
+  // A nudge changes only the color that was chosen.
+  claim if action is :raise(_) | :lower(_) {
+    every slot: Slot {
+      slot == old @chosen or @draft.palette.get(slot) == (old @draft).palette.get(slot)
+    }
+  }
 
   claim if action is :save and (old @dialog) is none { result is some(:save(_)) }
 
@@ -217,4 +226,24 @@ pub fn preview_is_ignored(app: App, other_preview: Vision, action: Action) -> Bo
 
   var first = copy app, second = App { ..app, preview: other_preview }
   first.apply(action) == second.apply(action) and second == App { ..first, preview: second.preview }
+}
+
+// A nudge, an undo or a redo is exactly one of the draft's, so what's proved of those holds of the
+// actions too. A key that answers a dialog edits nothing.
+pub fn an_action_is_one_edit(before: App, action: Action) -> Bool {
+  claim result
+
+  var app = copy before, draft = copy before.draft
+  _ = app.apply(action)
+  if before.dialog is none {
+    match action {
+      :raise(channel) => _ = draft.nudge(before.chosen, channel, before.step(channel))
+      :lower(channel) => _ = draft.nudge(before.chosen, channel, -before.step(channel))
+      :undo => _ = draft.undo()
+      :redo => _ = draft.redo()
+      else => {}
+    }
+  }
+
+  app.draft == draft
 }

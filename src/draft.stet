@@ -11,9 +11,17 @@ pub type Draft {
   past: List<Edit> = [],
   future: List<Edit> = [],
 }
+  // The hue, saturation and lightness on show are always those of the real color.
+  claim every at in 0..slot_count { describes(@tunings[at], @palette.colors[at]) }
+
+// A color that was opened has its tuning worked out, and a nudged one is made from its tuning.
+spec fn describes(tuning: Hsl, color: Rgb) -> Bool {
+  tuning == Hsl.from_rgb(color) or color == tuning.to_rgb()
+}
 
 // What to put in a slot. The history holds these and not whole palettes, to keep it small.
 type Edit { slot: Slot, color: Rgb, tuning: Hsl }
+  claim describes(@tuning, @color)
 
 pub fn Draft.new(palette: Palette) -> Draft {
   claim result.palette == palette
@@ -32,6 +40,10 @@ pub fn Draft.nudge(edit self, slot: Slot, channel: Channel, step: Int) -> Bool {
   }
 
   claim result or self == old self
+
+  // The chosen color does move, unless the channel is at its end.
+  claim @tuning(slot) == (old self).tuning(slot).nudged(channel, step)
+  claim if result { @palette.get(slot) == @tuning(slot).to_rgb() }
 
   tuning = @tuning(slot).nudged(channel, step)
   if tuning == @tuning(slot) { return false }

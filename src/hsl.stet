@@ -71,6 +71,12 @@ pub fn Hsl.get(self, channel: Channel) -> Int {
 // The hue goes round its circle, and the other two stop at their ends.
 pub fn Hsl.nudged(self, channel: Channel, step: Int) -> Hsl {
   claim every other: Channel { other == channel or result.get(other) == @get(other) }
+  claim result.get(channel)
+    == if channel is :hue {
+      (@hue + step).floor_mod(full_turn)
+    } else {
+      max(0, min(@get(channel) + step, full_amount))
+    }
 
   value = @get(channel) + step
   match channel {
