@@ -23,6 +23,8 @@ pub type App {
 }
   // Only an action touches the colors or their history, so undo reaches back past a save.
   claim every pub method except [apply] { @draft == old @draft }
+  // Nothing but a finished save makes edits count as saved.
+  claim every pub method except [mark_saved] { @saved == old @saved }
 
 // The selected warning follows its pair as nudges reorder the list, and stays on show once it's
 // been mended. `row` is where it was when it was selected.
@@ -62,6 +64,10 @@ pub fn App.palette(self) -> Palette { @draft.palette }
 
 // Returns the slots whose colors differ from the file's.
 pub fn App.unsaved(self) -> List<Slot> {
+  claim every slot: Slot {
+    result.has(slot) == (@draft.palette.get(slot) != @saved.get(slot))
+  }
+
   Slot.all.filter(slot => @palette().get(slot) != @saved.get(slot))
 }
 
@@ -117,6 +123,11 @@ pub fn App.apply(edit self, action: Action) -> Request? {
     @draft.palette == @saved or (old @dialog == :quit and action is :confirm)
   }
 
+  // A question is only ever open for the next action, so a later yes can't answer it.
+  claim if @dialog is some(dialog) {
+    (old @dialog) is none and (dialog, action) is (:quit, :quit) | (:help, :help)
+  }
+
   @message.clear()
   if @dialog.take() is some(dialog) { return @answer(dialog, action) }
 
@@ -160,6 +171,8 @@ fn App.answer(self, dialog: Dialog, action: Action) -> Request? {
 }
 
 pub fn App.mark_saved(edit self, palette: Palette) {
+  claim @saved == palette
+
   @saved = palette
   @message = "Saved."
 }

@@ -32,3 +32,8 @@ pub table action_for(key: tui.Key, mods: tui.Mods) -> Action? {
   _                        | :plain => :other
   _                        | _      => none
 }
+
+// Only y says yes, so no slip of another key gives up edits or overwrites a file.
+claim every key: tui.Key, mods: tui.Mods {
+  (action_for(key, mods) == :confirm) == (key is :char('y') and mods is :plain)
+}

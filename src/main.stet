@@ -2,6 +2,7 @@
 //
 // Edits a terminal color palette, and shows which pairs readers might struggle with.
 import cli
+import colors { ColorSupport }
 import io
 import screen_io { ScreenIo }
 import terminal
@@ -19,6 +20,12 @@ data Options {
 Options is cli.Cli { file as "FILE" }
 
 claim never uses files except [PaletteFile.open, PaletteFile.save]
+
+// So the claims on `carry_out` cover every save, and every way to quit that a key has but Ctrl-C.
+claim never uses PaletteFile.save except [State.carry_out]
+claim never uses App.mark_saved except [State.carry_out]
+claim never uses State.carry_out except [State.respond]
+claim never uses ui.quit except [State.carry_out]
 
 // How long the program has to finish after a signal such as SIGTERM.
 const time_to_stop = 5s
@@ -44,6 +51,24 @@ fn open(path: Path) -> State {
 }
 
 fn State.carry_out(edit self, request: Request) {
+  // The file is given just the colors that were asked for, and overwritten only if that was too.
+  claim before PaletteFile.save(_, palette, overwrites) {
+    request is :save(save) and palette == save.palette and overwrites == save.overwrites
+  }
+
+  claim if request is :save(_) { PaletteFile.save called }
+
+  // Colors count as saved only once the file has them.
+  claim @app.saved == old @app.saved
+    or any PaletteFile.save(_, palette, _) returned _ { @app.saved == palette }
+
+  // A save that fails never ends the editor.
+  claim before ui.quit() {
+    request is :quit or (request is :save(save) and save.then_quits and PaletteFile.save returned _)
+  }
+
+  claim @app.draft == old @app.draft
+
   :save(save) = request else return ui.quit()
   @file.save(save.palette, save.overwrites) catch e {
     return match e {
@@ -56,12 +81,22 @@ fn State.carry_out(edit self, request: Request) {
   if save.then_quits { ui.quit() }
 }
 
+// Draws the screen, and handles the key that was pressed, if there was one.
+fn State.respond(edit self, support: ColorSupport) {
+  // A request is carried out just as the app made it.
+  claim before State.carry_out(_, request) {
+    last App.apply returned some(asked) and asked == request
+  }
+
+  if view.show(edit @app, support) is some(request) { @carry_out(request) }
+}
+
 // Takes over the terminal, runs the view until it ends, and then puts the terminal back.
 fn run_on_screen(edit state: State) -> ui.Ending {
   support = terminal.palette(:output)
   (ending, received) = terminal.full_screen(time_to_stop, screen => with ScreenIo = screen.io() {
     ui.run(edit state, screen_options, (edit draft, edit provider) => with ui.View = edit provider {
-      if view.show(edit draft.app, support) is some(request) { draft.carry_out(request) }
+      draft.respond(support)
     })
   })
 
@@ -78,6 +113,10 @@ fn print_unsaved(app: App) {
 }
 
 fn main() -> u8 {
+  // However the screen closes, it goes on to print the edits that weren't saved.
+  claim after run_on_screen(_) returned _ { print_unsaved called }
+  claim after run_on_screen(_) failed _ { print_unsaved called }
+
   options = cli.read<Options>("palette") catch e { return cli.report(e) }
   path: Path = if options.file is some(file) { file.path() } else { "palette.txt" }
   var state = open(path) catch e {

@@ -19,8 +19,25 @@ pub fn PaletteFile.open(path: Path) -> PaletteFile {
 // Replaces the file in one step. Unless `overwrites` is set, it fails if that would lose what
 // someone else has written there.
 pub fn PaletteFile.save(edit self, palette: Palette, overwrites: Bool) {
+  claim never uses files except [io.update]
+  claim before io.update(path, _, _, _) { path == old @path }
+  claim if succeeds {
+    io.update returned _ and @text == (old @document).text_with(palette)
+  }
+
+  claim if fails { identical(self, old self) }
+
   text = @document.text_with(palette)
   io.update(@path, current => {
+    // Unasked, it replaces only what it last read or wrote there, or the very same text.
+    claim succeeds
+      == (overwrites
+        or current is none
+        or current == text.bytes
+        or (@text is some(known) and current == known.bytes))
+
+    claim if succeeds { result == text.bytes }
+
     if not overwrites and current is some(bytes) and not @last_held(bytes) and bytes != text.bytes {
       fail ChangedElsewhere {}
     }
