@@ -3,18 +3,8 @@ import extra/tui { Frame }
 import ./palette { Palette, Slot }
 import ./panels/paint
 import ./rgb { Rgb }
+import ./screens { down, frame_after, right }
 import ./vision { Vision }
-
-const right = "\x1b[C"
-const down = "\x1b[B"
-
-fn frame_after(typed: Str, size: (Int, Int) = (80, 24)) -> Frame {
-  var app = App.new(Palette.starter(), "dusk.txt"), session = ui.Session.new(size)
-  session.send_keys(typed)
-  session.render((edit provider) => with ui.View = edit provider {
-    _ = show(edit app, :true_color)
-  })
-}
 
 fn screen_after(typed: Str) -> Text { frame_after(typed).text() }
 

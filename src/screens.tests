@@ -1,0 +1,48 @@
+// Helpers for the tests that look at whole screens.
+import random
+import extra/term_ui as ui
+import extra/tui { Frame, Style }
+import ./app { App }
+import ./palette { Palette }
+import ./rgb { Rgb }
+import ./view
+
+pub const right = "\x1b[C"
+pub const down = "\x1b[B"
+
+pub fn frame_after(
+  typed: Str,
+  size: (Int, Int) = (80, 24),
+  start: Palette = Palette.starter(),
+) -> Frame {
+  var app = App.new(start, "dusk.txt"), session = ui.Session.new(size)
+  session.send_keys(typed)
+  session.render((edit provider) => with ui.View = edit provider {
+    _ = view.show(edit app, :true_color)
+  })
+}
+
+// A generated Palette is mostly near black or white, which every vision sees alike.
+pub fn colorful_palette(seed: u32) -> Palette {
+  var rng = random.new(seed), colorful = Palette.starter()
+  for edit color in colorful.colors { color = Rgb(u32(rng.below(0x1000000))) }
+  colorful
+}
+
+pub data Cell { char: Char, style: Style }
+
+// Returns the frame's rows. Every character that the editor draws is one cell wide.
+pub fn cells(frame: Frame) -> List<List<Cell>> {
+  frame.runs().map(row => row.flat_map(run => {
+    run.text.char_list().map(char => Cell { char, style: run.style })
+  }))
+}
+
+// Returns the column and the row where this text first appears.
+pub fn locate(frame: Frame, text: Str) -> (Int, Int) {
+  for row, line in frame.text().lines() {
+    if line.find_bytes(text) is some(at) { return (line[..at].char_count(), row) }
+  }
+
+  panic("{text} isn't on the screen")
+}
