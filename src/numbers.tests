@@ -1,0 +1,196 @@
+// Compares the warnings and the numbers on the screen with a plain model, which shares only the
+// color formulas and `is_often_meant` with the editor.
+import extra/term_ui as ui
+import extra/tui { Frame }
+import ./contrast
+import ./difference
+import ./hsl { Hsl }
+import ./pair { Pair }
+import ./palette { Palette, Slot }
+import ./panels/paint
+import ./rgb { Rgb }
+import ./screens { cells, colorful_palette, down, frame_after, locate, right }
+import ./vision { Vision }
+
+// Has a score for each vision, in order.
+type Scores { first: Slot, second: Slot, values: List<Int> }
+
+fn Scores.new(colors: Palette, first: Slot, second: Slot) -> Scores {
+  values = Vision.all.map(vision => {
+    (one, other) = (vision.sees(colors.get(first)), vision.sees(colors.get(second)))
+    if first is :background {
+      Int(contrast.ratio(one, other))
+    } else {
+      difference.between(one, other)
+    }
+  })
+
+  Scores { first, second, values }
+}
+
+fn Scores.fails_at(self, score: Int) -> Bool {
+  score < if @first is :background { 450 } else { 100 }
+}
+
+fn Scores.troubled(self) -> Int { @values.count(score => @fails_at(score)) }
+fn Scores.worst(self) -> Int { @values.min() else panic("there are six") }
+
+fn Scores.text(self, score: Int) -> Text {
+  if @first is :background {
+    "{(F64(score) / 100.0).to_fixed(2)}:1"
+  } else {
+    "ΔE {(F64(score) / 10.0).to_fixed(1)}"
+  }
+}
+
+fn Scores.share_of_passing(self) -> F64 {
+  if @first is :background { F64(@worst() - 100) / 350.0 } else { F64(@worst()) / 100.0 }
+}
+
+fn Scores.is_meant(self, colors: Palette) -> Bool {
+  Pair { first: @first, second: @second }.is_often_meant(colors)
+}
+
+fn Scores.names(self) -> Text {
+  if @first is :background { "{@second.label} on bg" } else { "{@first.label}/{@second.label}" }
+}
+
+fn Scores.warning_line(self) -> Text {
+  problem = if @first is :background { "too faint" } else { "look alike" }
+  worst = Vision.all[@values.find(@worst()) else panic("it's one of them")].label
+  readers = match @troubled() {
+    1 => "{worst}"
+    6 => "everyone"
+    else => "{worst} +{@troubled() - 1}"
+  }
+
+  "{@names()} {problem} {@text(@worst())} {readers}"
+}
+
+fn plain_ranking(colors: Palette) -> List<Scores> {
+  var found = List<Scores>()
+  for at, first in Slot.all {
+    for second in Slot.all[at + 1..] { found.push(Scores(colors, first, second)) }
+  }
+
+  found.retain(scores => scores.troubled() > 0)
+  found.sorted_by(scores => (scores.is_meant(colors), scores.share_of_passing()))
+}
+
+// Returns the words from this cell to the panel's border, with single spaces between them.
+fn words_from(frame: Frame, column: Int, row: Int) -> Text {
+  var line = ""
+  for char in frame.text().lines()[row].char_list()[column..] {
+    if char == '│' { break }
+    line.push_char(char)
+  }
+
+  line.words().list().join(" ")
+}
+
+// Returns the keys that choose this slot when the editor opens.
+fn keys_to(slot: Slot) -> Text { right.repeat(slot.column() + 7) + down.repeat(slot.row()) }
+
+fn with_hue_raised(start: Palette, slot: Slot) -> Palette {
+  var edited = copy start
+  edited.colors[Int(slot)] = Hsl.from_rgb(start.get(slot)).nudged(:hue, 500).to_rgb()
+  edited
+}
+
+test "the list has every warning of the edited colors, in order, under any preview" (
+  seed: u32,
+  slot: Slot,
+  preview: Vision,
+) {
+  set_time_limit(120s)
+  start = colorful_palette(seed)
+  colors = with_hue_raised(start, slot)
+  expected = plain_ranking(colors)
+
+  // All 153 pairs would fit.
+  frame = frame_after("v".repeat(Int(preview)) + keys_to(slot) + "H", (120, 200), start)
+  (_, title_row) = locate(frame, "Warnings, worst first ({expected.size})")
+  rows = cells(frame)[title_row + 1..]
+  for at, scores in expected {
+    expect words_from(frame, 1, title_row + 1 + at) == scores.warning_line()
+    expect rows[at][1].style.background
+      == paint.terminal_color(preview.sees(colors.get(scores.first)))
+    expect rows[at][3].style.background
+      == paint.terminal_color(preview.sees(colors.get(scores.second)))
+    expect rows[at][6].style.dim == scores.is_meant(colors)
+  }
+
+  expect words_from(frame, 1, title_row + 1 + expected.size) == ""
+}
+
+test "n brings any warning into view on a small screen, with each vision's score" (
+  seed: u32,
+  choice: u8,
+  preview: Vision,
+) {
+  set_time_limit(120s)
+  colors = colorful_palette(seed)
+  expected = plain_ranking(colors)
+  if expected.is_empty() { return }
+
+  scores = expected[choice % expected.size]
+  typed = "v".repeat(Int(preview)) + "n".repeat(choice % expected.size + 1)
+  frame = frame_after(typed, start: colors)
+
+  // The name of a simulation is highlighted too, above the list.
+  highlighted = ui.highlighted_text(frame)
+  expect highlighted.lines()[min(Int(preview), 1)].starts_with("{scores.names()} ")
+  expect frame.text().contains("{scores.first.label} | {scores.second.label}")
+
+  (border, top) = locate(frame, "│typical")
+  sample = if scores.first is :background { " Text" } else { "" }
+  for at, score in scores.values {
+    mark = if scores.fails_at(score) { " !" } else { "" }
+    expect words_from(frame, border + 1, top + at)
+      == "{Vision.all[at].label}{sample} {scores.text(score)}{mark}"
+  }
+}
+
+test "the swatches and the tuner give the real colors' numbers, under any preview" (
+  seed: u32,
+  chosen: Slot,
+  preview: Vision,
+) {
+  set_time_limit(120s)
+  start = colorful_palette(seed)
+  colors = with_hue_raised(start, chosen)
+
+  // At this width, each swatch has 10 columns.
+  frame = frame_after("v".repeat(Int(preview)) + keys_to(chosen) + "H", (92, 24), start)
+  grid = cells(frame)
+  for slot in Slot.all {
+    (column, row) = (2 + 10 * slot.column(), 3 + 2 * slot.row())
+    expect grid[row][column].style.background
+      == paint.terminal_color(preview.sees(colors.get(slot)))
+    if slot is :background { continue }
+
+    scores = Scores(colors, :background, slot)
+    caption = grid[row + 1][column..column + 9].map(cell => "{cell.char}").join("")
+    mark = if scores.troubled() > 0 { " !" } else { "" }
+    expect caption.trim() == "{scores.text(scores.values[0]).trim_suffix(":1")}{mark}"
+  }
+
+  text = Scores(colors, :background, if chosen is :background { :foreground } else { chosen })
+  expect frame.text().contains("contrast   {text.text(text.values[0])} ")
+  expect frame.text().contains(" {chosen.name} {colors.get(chosen).hex()} ")
+}
+
+// A search found these. Their closest pair is ΔE 10.1 apart.
+const clear_colors: List<u32> = [
+  0x000000, 0xe7ecf4, 0xbbd6fb, 0x69892a, 0xfff0e4, 0xbd916e, 0x2ebb0f, 0xc89dfa, 0xa2ff03,
+  0x6470ff, 0x4a8289, 0x8aa09a, 0x7c7c5e, 0xf99bcd, 0xd55baf, 0xbcc875, 0x7fd5ad, 0xd5ff9a,
+]
+
+test "a palette that's clear to everyone gets no warning, until a nudge spoils it" {
+  var start = Palette.starter()
+  for at, color in clear_colors { start.colors[at] = Rgb(color) }
+  screen = frame_after("n", start: start).text()
+  expect screen.contains("Every pair is clear") and screen.contains("There are no warnings.")
+  expect not screen.contains("!")
+  expect not frame_after("lll", start: start).text().contains("Every pair is clear")
+}
