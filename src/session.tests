@@ -1,0 +1,166 @@
+// Runs the real main through generated sessions, while someone else edits the file and the disk
+// fills up, and compares what's left at the end with a plain model.
+import io
+import sockets { FakeSignals }
+import system { FakeDisk, FakeEnv, FakeLog, FakeStdin, FakeStdout }
+import tasks
+import unix { FakeTerminal }
+import ./app { Dialog }
+import ./draft { Draft }
+import ./main as program
+import ./palette { Palette, Slot }
+
+with Env = FakeEnv { vars: Map(), arguments: ["dusk.txt"] },
+  Fs, Disk, FileInfo, FileControl = FakeDisk.new(),
+  Log = FakeLog.new(),
+  Signals = FakeSignals.new(),
+  Stdin = FakeStdin { input: [], stays_open: true },
+  Stdout, Console = FakeStdout.new(),
+  Terminal = FakeTerminal.new()
+
+table Step           | keys: Str {
+  darken             | "l"
+  save               | "w"
+  quit               | "q"
+  yes                | "y"
+  left               | "\x1b[D"
+  undo               | "u"
+  redo               | "r"
+  preview            | "v"
+  enter              | "\r"
+  ctrl_s             | "\x13"
+  ctrl_c             | "\x03"
+  edit_elsewhere     | ""
+  fill_or_clear_disk | ""
+}
+
+// Every version of the file has the same size, so only its bytes can tell them apart.
+fn file_text(revision: Int, colors: Palette) -> Text {
+  "# Revision {revision.zero_pad(2)}\n"
+    + Slot.all.map(slot => "{slot.name} = {colors.get(slot).hex()}\n").join("")
+}
+
+// The draft has its own proofs, so the model uses it for the colors.
+type Model {
+  draft: Draft = Draft.new(Palette.starter()),
+  chosen: Slot = :red,
+  saved: Palette = Palette.starter(),
+  file: Text = file_text(0, Palette.starter()),
+  revisions: Int = 0,
+  is_changed_elsewhere: Bool = false,
+  is_disk_full: Bool = false,
+  question: Dialog? = none,
+  exit_code: u8? = none,
+}
+
+fn Model.follow(edit self, step: Step) {
+  has_edits = @draft.palette != @saved
+  match step {
+    :edit_elsewhere => {
+      @revisions += 1
+      @file = file_text(@revisions, @saved)
+      @is_changed_elsewhere = true
+    }
+    :fill_or_clear_disk => @is_disk_full = not @is_disk_full
+    :ctrl_c if not has_edits or @question == :quit => @exit_code = 130
+    else => match (@question.take(), step) {
+      (some(:quit), :yes) => @exit_code = 0
+      (some(:quit), :save | :ctrl_s) => if @save_or_ask() { @exit_code = 0 }
+      (some(:overwrite), :yes) => _ = @write()
+      (none, :save | :ctrl_s) => _ = @save_or_ask()
+      (none, :quit | :ctrl_c) => if has_edits { @question = :quit } else { @exit_code = 0 }
+      (none, :darken) => _ = @draft.nudge(@chosen, :lightness, -200)
+      (none, :left) => @chosen = @chosen.neighbor(:left)
+      (none, :undo) => @chosen = @draft.undo() else @chosen
+      (none, :redo) => @chosen = @draft.redo() else @chosen
+      else => {}
+    }
+  }
+}
+
+// Returns whether the colors were saved.
+fn Model.save_or_ask(edit self) -> Bool {
+  if not @is_changed_elsewhere { return @write() }
+  @question = :overwrite
+  false
+}
+
+fn Model.write(edit self) -> Bool {
+  text = file_text(0, @draft.palette)
+  if @is_disk_full and text != @file { return false }
+  (@file, @saved, @is_changed_elsewhere) = (text, @draft.palette, false)
+  true
+}
+
+fn Model.unsaved_report(self) -> Text {
+  edited = Slot.all.filter(slot => @draft.palette.get(slot) != @saved.get(slot))
+  if edited.is_empty() { return "" }
+  "# These edits weren't saved:\n"
+    + edited.map(slot => "{slot.name} = {@draft.palette.get(slot).hex()}\n").join("")
+}
+
+// Keeps pace with the keys, and does the other steps, until the model says that the editor has
+// ended.
+fn play(steps: [Step]) -> Model {
+  var model = Model {}
+  for step in steps {
+    if model.exit_code is not none { return model }
+    model.follow(step)
+    match step {
+      :edit_elsewhere => Fs.files["dusk.txt"] = copy model.file.bytes
+      :fill_or_clear_disk => Fs.free_bytes = if model.is_disk_full { 0 } else { 1_000_000 }
+      else => {}
+    }
+
+    _ = tasks.sleep(1s)
+    expect io.read_text("dusk.txt") == model.file
+  }
+
+  model
+}
+
+fn check_session(steps: [Step]) {
+  run_as_written()
+  io.save("dusk.txt", Model {}.file)
+
+  // The fakes only deliver what was scheduled before the editor began to wait. There's a step each
+  // second, and then a signal, in case the editor is still open.
+  for at, step in steps {
+    if not step.keys.is_empty() { Stdin.after(1s * (at + 1), step.keys) }
+  }
+
+  Signals.after(1s * (steps.size + 2), :term)
+  (code, model) = tasks.all(
+    () => program.main(),
+    () => {
+      // This puts each of its turns halfway between two keys.
+      _ = tasks.sleep(500ms)
+      play(steps)
+    },
+  )
+
+  expect code == (model.exit_code else 130)
+  expect (Signals.exit_signal is none) == (model.exit_code is not none)
+  expect io.read_text("dusk.txt") == model.file
+
+  // What's printed after the screen has closed is all that the user has left of the edits.
+  printed = Stdout.out.utf8_lossy()
+  expect printed.ends_with(model.unsaved_report())
+  expect printed.contains("weren't saved") == not model.unsaved_report().is_empty()
+}
+
+test "each edit ends up in the file or is printed, and the file changes only when asked" (
+  steps: [Step; 20],
+) {
+  set_time_limit(120s)
+  check_session([Step.darken] + steps)
+}
+
+test "edits to several colors are all printed, the background's too" {
+  check_session([:darken, :left, :darken, :left, :darken, :quit, :yes])
+}
+
+test "saving on the way out doesn't overwrite someone else's changes unasked, or quit" {
+  answer = each(Step.all)
+  check_session([:darken, :edit_elsewhere, :quit, :save, answer, :quit, :enter])
+}
