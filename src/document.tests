@@ -64,6 +64,37 @@ test "what's saved reads back the same" (
   expect saved.palette() == edited and saved.missing().is_empty()
 }
 
+test "an edit to any color leaves every other byte of the file alone" (
+  layouts: [Layout; palette.slot_count],
+  first: Slot,
+  slot: Slot,
+  color: Rgb,
+) {
+  var text = "", expected = ""
+  for at, layout in layouts {
+    // The lines may begin with any color.
+    named = Slot.all[(Int(first) + at) % layouts.size]
+    start = "{layout.before}{named.name}{layout.equals}"
+    is_edited = named == slot and color != Rgb(0xabcdef)
+    text.add("{start}#AbCdEf{layout.after}")
+    expected.add("{start}{if is_edited { color.hex() } else { "#AbCdEf" }}{layout.after}")
+  }
+
+  document = Document.parse(text + "# The end")
+  var edited = document.palette()
+  edited.colors[Int(slot)] = color
+  expect document.text_with(edited) == expected + "# The end"
+}
+
+test "every level of each channel is written so that it reads back" {
+  for level in 0..=255 {
+    for shift in [0, 8, 16] {
+      color = u32(level << shift)
+      expect Document.parse(rewritten("", :red, color)).palette().get(:red) == Rgb(color)
+    }
+  }
+}
+
 test "damaged text is refused, or else kept as it is" (position: u8, noise: Text, edited: Palette) {
   var text = "# Dusk\nred = #cc3333 # errors\n\ngreen = #33cc33\n"
   text.insert(position % (text.size + 1), noise)

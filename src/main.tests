@@ -45,11 +45,27 @@ test "a file is opened, edited and saved" {
   expect not Stdout.out.contains("weren't saved")
 }
 
+test "a saved file opens again with nothing missing, and saving it again changes nothing" {
+  io.save("dusk.txt", dusk)
+  expect run_with("lwq") == 0 and Stdout.out.contains("lacks")
+  (first_save, start) = (saved(), Stdout.out.size)
+  expect run_with("wq") == 0 and saved() == first_save
+  expect Stdout.out[start..].contains("#f50000") and not Stdout.out[start..].contains("lacks")
+}
+
 test "what's saved is the same under every preview" {
   io.save("dusk.txt", dusk)
   expect run_with("v".repeat(each(1..6)) + "lwq") == 0
   var expected = document.Document.parse("red = #f50000").palette()
   expect document.Document.parse(saved()).palette() == expected
+}
+
+test "what's saved is the same on a terminal with fewer colors" {
+  Env.vars = Map.of_pairs([("TERM", each("xterm-256color", "xterm"))])
+  io.save("dusk.txt", dusk)
+  expect run_with("lwq") == 0
+  expect document.Document.parse(saved()).palette()
+    == document.Document.parse("red = #f50000").palette()
 }
 
 test "quitting with edits can save them" {
