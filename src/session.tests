@@ -164,3 +164,12 @@ test "saving on the way out doesn't overwrite someone else's changes unasked, or
   answer = each(Step.all)
   check_session([:darken, :edit_elsewhere, :quit, :save, answer, :quit, :enter])
 }
+
+test "every answer to every question, whatever stands in the way of a save" {
+  set_time_limit(120s)
+  obstacle = each(Step.preview, Step.edit_elsewhere, Step.fill_or_clear_disk)
+  request = each(Step.save, Step.ctrl_s, Step.quit, Step.ctrl_c)
+
+  // The last nudge shows whether the editor is still open.
+  check_session([:darken, obstacle, request, each(Step.all), :yes, :darken])
+}
