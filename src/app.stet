@@ -12,6 +12,8 @@ pub type App {
   pub readonly file_name: Text,
   // The colors as they were last opened or saved.
   pub readonly saved: Palette,
+  // A save that fails may still have replaced the file, so it may not have `saved`'s colors here.
+  pub readonly in_doubt: List<Slot> = [],
   pub readonly dialog: Dialog? = none,
   pub readonly chosen: Slot = :red,
   pub readonly has_fine_steps: Bool = false,
@@ -24,7 +26,9 @@ pub type App {
   // Only an action touches the colors or their history, so undo reaches back past a save.
   claim every pub method except [apply] { @draft == old @draft }
   // Nothing but a finished save makes edits count as saved.
-  claim every pub method except [mark_saved] { @saved == old @saved }
+  claim every pub method except [mark_saved] {
+    @saved == old @saved and every slot in old @in_doubt { @in_doubt.has(slot) }
+  }
 
 // The selected warning follows its pair as nudges reorder the list, and stays on show once it's
 // been mended. `row` is where it was when it was selected.
@@ -62,13 +66,13 @@ pub fn App.new(palette: Palette, file_name: Str, greeting: Str = "") -> App {
 
 pub fn App.palette(self) -> Palette { @draft.palette }
 
-// Returns the slots whose colors differ from the file's.
+// Returns the slots whose colors differ from the file's, or may.
 pub fn App.unsaved(self) -> List<Slot> {
   claim every slot: Slot {
-    result.has(slot) == (@draft.palette.get(slot) != @saved.get(slot))
+    result.has(slot) == (@draft.palette.get(slot) != @saved.get(slot) or @in_doubt.has(slot))
   }
 
-  Slot.all.filter(slot => @palette().get(slot) != @saved.get(slot))
+  Slot.all.filter(slot => @palette().get(slot) != @saved.get(slot) or @in_doubt.has(slot))
 }
 
 // Returns the color to draw for this slot.
@@ -120,7 +124,8 @@ pub fn App.apply(edit self, action: Action) -> Request? {
 
   // It quits only if everything is saved, or after a yes.
   claim if result is some(:quit) {
-    @draft.palette == @saved or (old @dialog == :quit and action is :confirm)
+    (@draft.palette == @saved and @in_doubt.is_empty())
+      or (old @dialog == :quit and action is :confirm)
   }
 
   // A question is only ever open for the next action, so a later yes can't answer it.
@@ -153,7 +158,7 @@ pub fn App.apply(edit self, action: Action) -> Request? {
       @message = "Nothing to redo."
     }
     :save => return :save(Save { palette: @palette() })
-    :quit => if @palette() == @saved { return :quit } else { @dialog = :quit }
+    :quit => if @unsaved().is_empty() { return :quit } else { @dialog = :quit }
     :help => @dialog = :help
     :confirm | :other => {}
   }
@@ -174,12 +179,21 @@ pub fn App.mark_saved(edit self, palette: Palette) {
   claim @saved == palette
 
   @saved = palette
+  @in_doubt.clear()
   @message = "Saved."
 }
 
 pub fn App.ask_to_overwrite(edit self) { @dialog = :overwrite }
 
-pub fn App.report(edit self, message: Str) { @message = message }
+pub fn App.mark_failed(edit self, message: Str) {
+  // What it was meant to save stays unsaved, even if it's then undone.
+  claim every slot: Slot {
+    @draft.palette.get(slot) == @saved.get(slot) or @in_doubt.has(slot)
+  }
+
+  @in_doubt = @unsaved()
+  @message = message
+}
 
 fn App.nudge(edit self, channel: Channel, step: Int) {
   if not @draft.nudge(@chosen, channel, step) {

@@ -59,6 +59,10 @@ fn State.carry_out(edit self, request: Request) {
   claim if request is :save(_) { PaletteFile.save called }
 
   // Colors count as saved only once the file has them.
+  claim before App.mark_saved(_, marked) {
+    any PaletteFile.save(_, palette, _) returned _ { marked == palette }
+  }
+
   claim @app.saved == old @app.saved
     or any PaletteFile.save(_, palette, _) returned _ { @app.saved == palette }
 
@@ -73,7 +77,7 @@ fn State.carry_out(edit self, request: Request) {
   @file.save(save.palette, save.overwrites) catch e {
     return match e {
       palette_file.ChangedElsewhere(_) => @app.ask_to_overwrite()
-      io.Error(error) => @app.report("Not saved: {error.reason}")
+      io.Error(error) => @app.mark_failed("Not saved: {error.reason}")
     }
   }
 

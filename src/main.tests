@@ -95,6 +95,16 @@ test "a save that fails says why, and doesn't quit" {
   expect Stdout.out.contains("Not saved: ") and Stdout.out.ends_with("red = #f50000\n")
 }
 
+// The first sync is the new file's. The second is the folder's, once the file has been replaced.
+test "a save that fails may have changed the file, so undoing its edits leaves them unsaved" {
+  io.save("dusk.txt", dusk)
+  good_syncs = each(0, 1)
+  Fs.syncs_before_failure = good_syncs
+  expect run_with("lwuqy") == 0
+  expect saved().contains("#f50000") == (good_syncs == 1)
+  expect Stdout.out.ends_with("# These edits weren't saved:\nred = #ff0000\n")
+}
+
 test "a file that something else has changed is overwritten only after y" {
   io.save("dusk.txt", dusk)
   overwrites = each(false, true)

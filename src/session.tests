@@ -45,6 +45,8 @@ type Model {
   draft: Draft = Draft.new(Palette.starter()),
   chosen: Slot = :red,
   saved: Palette = Palette.starter(),
+  // The colors that saves have failed to write, since the last that succeeded.
+  attempts: List<Palette> = [],
   file: Text = file_text(0, Palette.starter()),
   revisions: Int = 0,
   is_changed_elsewhere: Bool = false,
@@ -54,7 +56,7 @@ type Model {
 }
 
 fn Model.follow(edit self, step: Step) {
-  has_edits = @draft.palette != @saved
+  has_edits = not @edited().is_empty()
   match step {
     :edit_elsewhere => {
       @revisions += 1
@@ -87,13 +89,23 @@ fn Model.save_or_ask(edit self) -> Bool {
 
 fn Model.write(edit self) -> Bool {
   text = file_text(0, @draft.palette)
-  if @is_disk_full and text != @file { return false }
+  if @is_disk_full and text != @file {
+    @attempts.push(@draft.palette)
+    return false
+  }
+
+  @attempts.clear()
   (@file, @saved, @is_changed_elsewhere) = (text, @draft.palette, false)
   true
 }
 
+fn Model.edited(self) -> List<Slot> {
+  versions = @attempts + [@draft.palette]
+  Slot.all.filter(slot => versions.any(version => version.get(slot) != @saved.get(slot)))
+}
+
 fn Model.unsaved_report(self) -> Text {
-  edited = Slot.all.filter(slot => @draft.palette.get(slot) != @saved.get(slot))
+  edited = @edited()
   if edited.is_empty() { return "" }
   "# These edits weren't saved:\n"
     + edited.map(slot => "{slot.name} = {@draft.palette.get(slot).hex()}\n").join("")
@@ -172,4 +184,9 @@ test "every answer to every question, whatever stands in the way of a save" {
 
   // The last nudge shows whether the editor is still open.
   check_session([:darken, obstacle, request, each(Step.all), :yes, :darken])
+}
+
+test "after a save fails, quitting asks until one succeeds" {
+  retry = each(Step.preview, Step.save)
+  check_session([:darken, :fill_or_clear_disk, :save, :undo, :fill_or_clear_disk, retry, :quit])
 }
