@@ -21,7 +21,7 @@ Options is cli.Cli { file as "FILE" }
 
 claim never uses files except [PaletteFile.open, PaletteFile.save]
 
-// So the claims on `carry_out` cover every save, and every way to quit that a key has but Ctrl-C.
+// So the claims on `carry_out` cover every save, and every exit but an interruption.
 claim never uses PaletteFile.save except [State.carry_out]
 claim never uses App.mark_saved except [State.carry_out]
 claim never uses State.carry_out except [State.respond]

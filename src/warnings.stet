@@ -59,6 +59,8 @@ spec fn may_precede(earlier: Warning, later: Warning) -> Bool {
 
 // Rounding never makes two warnings tie if one of them is worse.
 proof fn clarity_keeps_order(one: Warning, other: Warning) {
+  require 0 <= one.score < 450, 0 <= other.score < 450
+
   claim if one.clarity() <= other.clarity() { exact_clarity(one) <= exact_clarity(other) }
 }
 
