@@ -29,7 +29,8 @@
 - A selected pair stays side by side until Esc or another warning, even once it's been mended.
 - A file with an unknown name, a repeated name or a color that isn't #rrggbb is refused with its line
   number, and exit code 1.
-- If something else has changed the file, saving asks first. Overwriting drops all of that change.
+- If something else has changed the file, saving asks first. Overwriting drops all of that change,
+  and leaves the editor open, even if the save was asked for on the way out.
 - A save that fails may still have replaced the file. So the colors that it would have changed count
   as unsaved, even if they're undone, until a save succeeds. That one may ask before overwriting.
 - With unsaved edits, q and Ctrl-C ask first, and a second Ctrl-C quits. Edits that are given up, or

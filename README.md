@@ -45,23 +45,43 @@ worst, and that two more kinds have trouble. The simulations are those of Machad
 Fernandes (2009). They're approximate, the blue-blind one most of all.
 
 ## What's proved
-- Every pair that scores under its threshold for any vision gets a warning, and each warning gives a
-  true score that's under the threshold. The scores' own formulas are only tested.
-- The colors that the editor hands over to be saved are the real ones. The preview makes no
-  difference to them, or to what any action does to the palette.
-- Only a nudge, an undo or a redo changes a color, and a nudge changes only one. Undo takes a nudge
-  back exactly, and redo takes an undo back exactly.
-- The quit action ends the editor only if the colors are those last opened or saved, or after a yes.
-  A save is only allowed to overwrite someone else's changes after a yes. Noticing those changes,
-  and saving before a quit, are only tested.
+The proofs stop at the editor's state. Which action a key leads to, and what's drawn, are only tested.
+
+- **Warnings.** The list that the screen is given has every pair that scores under its threshold for
+  any vision, whichever is previewed. Each warning gives its pair's worst score, which is under the
+  threshold. Two colors of text are judged by ΔE alone, and never by their contrast with each other.
+  The formulas for contrast, ΔE and the simulations are only tested.
+- **Their order.** The worst comes first, and those marked as often meant come last. Which pairs get
+  that mark is only tested.
+- **Edits.** Only a nudge, an undo or a redo changes a color, and a nudge changes only the chosen
+  one. Undo takes a nudge back exactly, and redo takes an undo back exactly. A color's hue,
+  saturation and lightness never fall out of step with it. The conversion between them, and the
+  sizes of the steps, are only tested.
+- **Saving.** The colors that are handed to the file are the real ones. The preview makes no
+  difference to them, or to what any action does to the palette. Turning them into text, and reading
+  that back, are only tested.
+- **Other people's changes.** If a save finds that something else has changed the file, it replaces
+  that only after a yes. A change that another program makes in the instant before the file is
+  replaced can still be lost.
+- **Quitting.** The quit action ends the editor only if no color is unsaved, after a yes, or after a
+  save that succeeded. Nothing but a successful write marks colors as saved. Ctrl-C, signals and the
+  printing of unsaved edits are only tested.
 
 ## What's only tested
-- Contrast and ΔE match published values, the simulations match known colors, and equally bright
-  blues and oranges get no warning. All 16 million colors survive the trip through hue, saturation
-  and lightness.
-- The order of the warnings, the keys and the screen, including that the numbers are the same on
-  terminals with fewer colors.
-- Reading and writing files: what's saved opens as the same colors, a failing disk or a power cut
-  leaves the old file or the new one, and two editors don't overwrite each other unasked.
+- Contrast and ΔE match published values. All 16 million colors survive the trip through hue,
+  saturation and lightness.
+- The simulations match a separate program's totals over 4,096 colors. That has the same matrices,
+  so it guards them against a later slip. Neither they nor the published values have been checked
+  against a copy of the papers.
+- Ten pairs of hues, from dark to pale, get no warning when they're equally bright. Typical vision
+  tells any two of the six main hues apart at equal brightness.
+- With random palettes, the screen's warnings and scores match a plain model, and a preview changes
+  each color that's drawn and none of the numbers. The numbers, and the colors that are saved, are
+  the same on terminals with fewer colors.
+- What's saved opens as the same colors, and keeps the rest of the file. A failing disk or a power
+  cut leaves the old file or the new one, and two editors don't overwrite each other unasked.
+- In random sessions, with a disk that fills and someone else editing the file, each edit ends up in
+  the file or is printed on the way out.
 
-Arithmetic and indexes that the compiler can't prove safe are checked at run time.
+Arithmetic and indexes that the compiler can't prove safe are checked at run time, and so is that
+each score is in its range. The proofs don't cover a call that fails such a check.
