@@ -105,6 +105,24 @@ test "a save that fails may have changed the file, so undoing its edits leaves t
   expect Stdout.out.ends_with("# These edits weren't saved:\nred = #ff0000\n")
 }
 
+test "once the disk has recovered from a failed save, the next one doesn't blame anyone else" {
+  io.save("dusk.txt", dusk)
+  Fs.syncs_before_failure = 1
+  Stdin.after(3s, "lqw")
+  Signals.after(4s, :term)
+  (code, _) = tasks.all(
+    () => run_with("lw"),
+    () => {
+      _ = tasks.sleep(2s)
+      expect saved().contains("#f50000")
+      Fs.syncs_before_failure = none
+    },
+  )
+
+  expect not Stdout.out.contains("Something else")
+  expect code == 0 and saved().contains("#eb0000")
+}
+
 test "a file that something else has changed is overwritten only after y" {
   io.save("dusk.txt", dusk)
   overwrites = each(false, true)
