@@ -61,6 +61,60 @@ test "whatever fails during a save, the file is the old one or the new one" {
   expect on_disk() == with_red(1) or (not is_saved and io.read_text("dusk") == original)
 }
 
+// The disk lets this many changes through, and then fails one. A whole save makes six.
+type GoodChanges = Int where 0 <= it <= 6
+type Turn = save | faulty_save(GoodChanges) | edit_elsewhere | restore_original
+
+test "whatever has failed before, a save is refused just when the file is someone else's" (
+  turns: [(Turn, u8); 8],
+) {
+  theirs = "# Theirs\n"
+  var file = opened()
+  for (turn, shade) in turns {
+    match turn {
+      :edit_elsewhere => io.save("dusk", theirs)
+      :restore_original => io.save("dusk", original)
+      else => {
+        before = io.read_text("dusk")
+        is_theirs = before == theirs or (before == original and file.text != original)
+        if turn is :faulty_save(good_changes) { Fs.failing_changes = [good_changes] }
+        outcome = outcome_of_save(edit file, with_red(shade % 4))
+        Fs.failing_changes = []
+
+        if turn is :save { expect outcome is not :failed }
+        if outcome is not :failed { expect (outcome is :refused) == is_theirs }
+
+        if outcome is :saved { expect on_disk() == with_red(shade % 4) }
+        if is_theirs { expect io.read_text("dusk") == before }
+      }
+    }
+  }
+}
+
+test "however several saves in a row fail, the next one succeeds" {
+  var file = opened()
+  for color in 1..=2 {
+    Fs.failing_changes = [each(0..=6)]
+    expect outcome_of_save(edit file, with_red(u32(color))) is not :refused
+  }
+
+  Fs.failing_changes = []
+  expect outcome_of_save(edit file, with_red(3)) is :saved and on_disk() == with_red(3)
+}
+
+type Outcome = saved | refused | failed
+
+fn outcome_of_save(edit file: PaletteFile, palette: Palette) -> Outcome {
+  file.save(palette, overwrites: false) catch e {
+    return match e {
+      ChangedElsewhere(_) => :refused
+      io.Error(_) => :failed
+    }
+  }
+
+  :saved
+}
+
 test "a power cut during a save leaves the old file or the new one" {
   var file = opened(), is_saved = true
   Disk.power_loss_after = each(0..12)
