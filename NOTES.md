@@ -32,6 +32,6 @@
 - If something else has changed the file, saving asks first. Overwriting drops all of that change,
   and leaves the editor open, even if the save was asked for on the way out.
 - A save that fails may still have replaced the file. So the colors that it would have changed count
-  as unsaved, even if they're undone, until a save succeeds. That one may ask before overwriting.
+  as unsaved, even if they're undone, until a save succeeds.
 - With unsaved edits, q and Ctrl-C ask first, and a second Ctrl-C quits. Edits that are given up, or
   cut short by a signal, are printed as lines of a palette file. Closing the terminal loses them.

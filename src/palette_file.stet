@@ -3,8 +3,14 @@ import io
 import ./document { Document }
 import ./palette { Palette }
 
-// `text` is what the file held when it was last read or saved, or none if it didn't exist.
-pub type PaletteFile { path: Path, pub readonly text: Text?, pub readonly document: Document }
+pub type PaletteFile {
+  path: Path,
+  // What the file held when it was last read or saved, or none if it didn't exist.
+  pub readonly text: Text?,
+  // The texts of the saves that have failed since then. Any of them may have reached the file.
+  attempts: List<Text> = [],
+  pub readonly document: Document,
+}
 
 pub data ChangedElsewhere {}
 
@@ -22,30 +28,44 @@ pub fn PaletteFile.save(edit self, palette: Palette, overwrites: Bool) {
   claim never uses files except [io.update]
   claim before io.update(path, _, _, _) { path == old @path }
   claim if succeeds {
-    io.update returned _ and @text == (old @document).text_with(palette)
+    io.update returned _ and @text == (old @document).text_with(palette) and @attempts.is_empty()
   }
 
-  claim if fails { identical(self, old self) }
+  // A failure never passes someone else's text off as its own.
+  claim if fails {
+    identical(self, PaletteFile { ..old self, attempts: @attempts })
+      and every attempt in @attempts {
+        (old @attempts).has(attempt) or attempt == @document.text_with(palette)
+      }
+  }
 
   text = @document.text_with(palette)
   io.update(@path, current => {
-    // Unasked, it replaces only what it last read or wrote there, or the very same text.
+    // Unasked, it replaces only what it last read or wrote there, what it has tried to write since,
+    // or the very same text.
     claim succeeds
       == (overwrites
         or current is none
         or current == text.bytes
-        or (@text is some(known) and current == known.bytes))
+        or (@text is some(known) and current == known.bytes)
+        or any attempt in @attempts { current == attempt.bytes })
 
     claim if succeeds { result == text.bytes }
 
-    if not overwrites and current is some(bytes) and not @last_held(bytes) and bytes != text.bytes {
+    if not overwrites and current is some(bytes) and not @is_own(bytes) and bytes != text.bytes {
       fail ChangedElsewhere {}
     }
 
     copy text.bytes
-  })
+  }) catch io.Error(error) {
+    @attempts.push_unique(text)
+    fail error
+  }
 
   @text = text
+  @attempts.clear()
 }
 
-fn PaletteFile.last_held(self, bytes: [u8]) -> Bool { @text is some(text) and text.bytes == bytes }
+fn PaletteFile.is_own(self, bytes: [u8]) -> Bool {
+  (@text is some(text) and text.bytes == bytes) or @attempts.any(attempt => attempt.bytes == bytes)
+}
