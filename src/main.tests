@@ -139,6 +139,24 @@ test "a file that something else has changed is overwritten only after y" {
   expect if overwrites { saved().contains("#f50000") } else { saved() == "# Theirs\n" }
 }
 
+test "a save gives up if another editor is stuck in the middle of its own" {
+  io.save("dusk.txt", dusk)
+  Stdin.after(10s, "qy")
+  (code, _) = tasks.all(
+    () => {
+      code = run_with("lw")
+      expect Stdout.out.contains("Not saved: ") and Stdout.out.ends_with("red = #f50000\n")
+      code
+    },
+    () => io.update("dusk.txt", _ => {
+      _ = tasks.sleep(1h)
+      copy dusk.bytes
+    }),
+  )
+
+  expect code == 0 and saved() == dusk
+}
+
 test "a damaged file is refused and left alone" {
   io.save("dusk.txt", "# Dusk\nred = #ff00\n")
   expect main() == 1 and saved() == "# Dusk\nred = #ff00\n"
