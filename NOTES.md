@@ -31,6 +31,7 @@
   number, and exit code 1.
 - If something else has changed the file, saving asks first. Overwriting drops all of that change,
   and leaves the editor open, even if the save was asked for on the way out.
+- A save waits up to 3 seconds for another editor's save of the same file, and then fails.
 - A save that fails may still have replaced the file. So the colors that it would have changed count
   as unsaved, even if they're undone, until a save succeeds.
 - With unsaved edits, q and Ctrl-C ask first, and a second Ctrl-C quits. Edits that are given up, or

@@ -14,6 +14,9 @@ pub type PaletteFile {
 
 pub data ChangedElsewhere {}
 
+// How long a save waits for another editor's to finish. No key works in the meantime.
+const wait_for_turn = 3s
+
 pub fn PaletteFile.open(path: Path) -> PaletteFile {
   text = io.read_text(path) catch io.Error { reason: :missing, .. } {
     return PaletteFile { path, text: none, document: Document.parse("") }
@@ -40,7 +43,7 @@ pub fn PaletteFile.save(edit self, palette: Palette, overwrites: Bool) {
   }
 
   text = @document.text_with(palette)
-  io.update(@path, current => {
+  io.update(@path, wait: wait_for_turn, current => {
     // Unasked, it replaces only what it last read or wrote there, what it has tried to write since,
     // or the very same text.
     claim succeeds
