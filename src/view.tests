@@ -133,6 +133,10 @@ test "edits are marked until they're undone, and quitting with them asks first" 
   expect screen_after("lql") == screen_after("l")
 }
 
+test "a key that's held with Ctrl or Shift goes back from a question too" {
+  expect screen_after("lq" + each("\x18", "\x1b[1;2C")) == screen_after("l")
+}
+
 test "the keys are on show, and ? explains them until the next key" {
   expect screen_after("").contains("←↑↓→ color") and screen_after("").contains("q quit")
   expect frame_after("", size: (40, 20)).text().contains("? help")
