@@ -37,3 +37,8 @@ pub table action_for(key: tui.Key, mods: tui.Mods) -> Action? {
 claim every key: tui.Key, mods: tui.Mods {
   (action_for(key, mods) == :confirm) == (key is :char('y') and mods is :plain)
 }
+
+// Every key reaches the app, and so closes a question, but for interrupt, redraw and suspend.
+claim every key: tui.Key, mods: tui.Mods {
+  (action_for(key, mods) is none) == (mods is :ctrl and key is :char('c' | 'l' | 'z'))
+}
