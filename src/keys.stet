@@ -29,8 +29,8 @@ pub table action_for(key: tui.Key, mods: tui.Mods) -> Action? {
   :char('q')               | :plain => :quit
   :char('?')               | :plain => :help
   :char('y')               | :plain => :confirm
-  _                        | :plain => :other
-  _                        | _      => none
+  :char('c' | 'l' | 'z')   | :ctrl  => none
+  _                        | _      => :other
 }
 
 // Only y says yes, so no slip of another key gives up edits or overwrites a file.
