@@ -152,6 +152,16 @@ test "a small screen still shows the pair, as its worst visions see it" {
   expect frame.runs().any(row => row.any(run => run.style.background == seen))
 }
 
+test "a short screen still says that a save has failed" {
+  var app = App.new(Palette.starter(), "dusk.txt"), session = ui.Session.new((80, 15))
+  app.mark_failed("Not saved: the disk is full")
+  frame = session.render((edit provider) => with ui.View = edit provider {
+    _ = show(edit app, :true_color)
+  })
+
+  expect frame.text().contains("Not saved: the disk is full")
+}
+
 test "any keys can be pressed, with any palette, on a screen of any size" (
   palette: Palette,
   choices: [u8; 12],
