@@ -162,6 +162,14 @@ test "a short screen still says that a save has failed" {
   expect frame.text().contains("Not saved: the disk is full")
 }
 
+test "on a screen of any height, the bottom has the message, or else the keys" {
+  set_time_limit(120s)
+  size = (each(40, 80), each(2..=48))
+  lines = frame_after("u", size).text().lines()
+  expect lines.last_items(2).any(line => line.contains("Nothing to undo."))
+  expect frame_after("", size).text().lines()[size.1 - 1].contains("? help")
+}
+
 test "any keys can be pressed, with any palette, on a screen of any size" (
   palette: Palette,
   choices: [u8; 12],
