@@ -27,6 +27,7 @@
 - A color keeps its hue and saturation on the way through gray, black or white, until you quit.
 - Undo has no limit, reaches back past a save, and chooses the color that it changes.
 - A selected pair stays side by side until Esc or another warning, even once it's been mended.
+- A short screen cuts off the panels from the bottom, and keeps the message. The warnings need 18 rows.
 - A file with an unknown name, a repeated name or a color that isn't #rrggbb is refused with its line
   number, and exit code 1.
 - If something else has changed the file, saving asks first. Overwriting drops all of that change,

@@ -33,21 +33,28 @@ pub fn show(edit app: App, support: ColorSupport) -> Request? {
 fn draw(app: App, support: ColorSupport) {
   ui.with_size((columns, rows) => {
     header(app)
-    swatches.show(app, support, swatch_height: max(rows / 14, 1))
-    ui.row(height: :fixed(if rows < 32 { 6 } else { 9 }), () => {
-      tuner.show(app)
-      if columns >= 64 { sample.show(app) }
-    })
 
-    ui.row(height: :fill, () => {
-      ranking.show(app)
-      comparison.show(app, width: max(columns * 2 / 5, comparison.min_width))
-    })
-
-    footer(app, columns, rows)
+    // If the screen is too short, it's the panels that are cut off, and not the footer.
+    footer_height = if rows >= 24 { 2 } else { 1 }
+    height = max(rows - 1 - footer_height, 0)
+    ui.column(height: :fixed(height), () => panels(app, support, columns, rows))
+    footer(app, columns, footer_height)
   })
 
   if app.dialog is some(dialog) { dialogs.show(app, dialog) }
+}
+
+fn panels(app: App, support: ColorSupport, columns: Size, rows: Size) {
+  swatches.show(app, support, swatch_height: max(rows / 14, 1))
+  ui.row(height: :fixed(if rows < 32 { 6 } else { 9 }), () => {
+    tuner.show(app)
+    if columns >= 64 { sample.show(app) }
+  })
+
+  ui.row(height: :fill, () => {
+    ranking.show(app)
+    comparison.show(app, width: max(columns * 2 / 5, comparison.min_width))
+  })
 }
 
 fn header(app: App) {
@@ -61,8 +68,8 @@ fn header(app: App) {
 }
 
 // On a short screen, a message takes the place of the keys.
-fn footer(app: App, columns: Size, rows: Size) {
-  has_room = rows >= 24
+fn footer(app: App, columns: Size, height: Size) {
+  has_room = height > 1
   if has_room or not app.message.is_empty() { ui.label(" {app.message}") }
   if has_room or app.message.is_empty() { help.key_line(columns) }
 }
