@@ -152,6 +152,10 @@ test "a small screen still shows the pair, as its worst visions see it" {
   expect frame.runs().any(row => row.any(run => run.style.background == seen))
 }
 
+test "a narrow screen still marks a red that only the red-blind and red-weak can't read" {
+  expect frame_after("", size: (56, 20)).text().lines()[4].contains("4.76!")
+}
+
 test "a short screen still says that a save has failed" {
   var app = App.new(Palette.starter(), "dusk.txt"), session = ui.Session.new((80, 15))
   app.mark_failed("Not saved: the disk is full")
