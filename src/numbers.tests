@@ -180,6 +180,30 @@ test "the swatches and the tuner give the real colors' numbers, under any previe
   expect frame.text().contains(" {chosen.name} {colors.get(chosen).hex()} ")
 }
 
+test "at any width, just the colors and the visions that have trouble are marked" (
+  seed: u32,
+  extra_columns: u8,
+) {
+  set_time_limit(120s)
+  colors = colorful_palette(seed)
+  columns = 40 + extra_columns % 48
+  frame = frame_after("", (columns, 24), colors)
+  grid = cells(frame)
+  for slot in Slot.all[1..] {
+    // Between the borders, the swatches share the width evenly.
+    left = 1 + (columns - 2) * slot.column() / 9
+    end = 1 + (columns - 2) * (slot.column() + 1) / 9
+    is_marked = grid[4 + 2 * slot.row()][left..end].any(cell => cell.char == '!')
+    expect is_marked == (Scores(colors, :background, slot).troubled() > 0)
+  }
+
+  red = Scores(colors, :background, :red)
+  (border, top) = locate(frame, "│typical")
+  for at, score in red.values {
+    expect words_from(frame, border + 1, top + at).ends_with("!") == red.fails_at(score)
+  }
+}
+
 // A search found these. Their closest pair is ΔE 10.1 apart.
 const clear_colors: List<u32> = [
   0x000000, 0xe7ecf4, 0xbbd6fb, 0x69892a, 0xfff0e4, 0xbd916e, 0x2ebb0f, 0xc89dfa, 0xa2ff03,
