@@ -45,7 +45,13 @@ fn draw_swatch(edit frame: Frame, app: App, slot: Slot, height: Size) {
     // The number is the real color's, and the mark is for any vision's.
     ratio = app.palette().contrast(slot)
     is_low = warnings.check(app.palette(), Pair { first: :background, second: slot }) is not none
-    caption = contrast.text(ratio) + if is_low { " !" } else { "" }
-    frame.put(box.column, top + height, paint.fit(caption, box.width), Style { bold: is_low })
+    frame.put(box.column, top + height, caption(ratio, is_low, box.width), Style { bold: is_low })
   }
+}
+
+// If there's too little room, the number gives way to the mark.
+fn caption(ratio: contrast.Ratio, is_low: Bool, width: Int) -> Text {
+  number = contrast.text(ratio)
+  if not is_low or width < 1 { return paint.fit(number, width) }
+  if number.size + 2 <= width { "{number} !" } else { "{paint.fit(number, width - 1)}!" }
 }
