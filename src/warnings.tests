@@ -189,6 +189,12 @@ test "which black or white is meant to match depends on the background" {
   expect not Pair { first: :background, second: :foreground }.is_often_meant(dark)
 }
 
+// Some light palettes are a dark one turned over, so that their white is a color for text.
+test "a white that's meant to be read isn't put last, where black is what matches the background" {
+  palette = starter_with([(:background, 0xfbf1c7), (:black, 0xfbf1c7), (:white, 0x7c6f64)])
+  expect warning_for(palette, Pair { first: :background, second: :white })?.is_often_meant == false
+}
+
 test "the warnings match a plain search, and none is repeated" (palette: Palette) {
   warnings = rank(palette)
   for at, first in Slot.all {
