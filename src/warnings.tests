@@ -195,6 +195,18 @@ test "a white that's meant to be read isn't put last, where black is what matche
   expect warning_for(palette, Pair { first: :background, second: :white })?.is_often_meant == false
 }
 
+test "a faint color is put last only if the opposite one, black or white, is no fainter" (
+  palette: Palette,
+) {
+  for warning in rank(palette) {
+    Pair { first, second } = warning.pair
+    if first is :background and warning.is_often_meant {
+      opposite: Slot = if second is :black { :white } else { :black }
+      expect palette.contrast(opposite) >= palette.contrast(second)
+    }
+  }
+}
+
 test "the warnings match a plain search, and none is repeated" (palette: Palette) {
   warnings = rank(palette)
   for at, first in Slot.all {
