@@ -19,8 +19,10 @@
 ## Other rules
 - Warnings are ranked by how far their worst score is from passing, as a share of the way from
   identical colors to the threshold. That puts contrast and ΔE on one scale.
-- The pairs that come last, dimmed, are a color and its bright version, and the black or white that's
-  nearest to the background or the foreground.
+- The pairs that come last, dimmed, are a color and its bright version, and the black or white that
+  usually matches the background or the foreground. In a dark palette, black matches the background
+  and the two whites match the foreground, and in a light one it's the other way round. A match with
+  the background doesn't come last if it has more contrast than the opposite one, black or white.
 - Scores are rounded down, so a pair that fails never shows a passing number.
 - The contrast under a swatch is always the real color's. Its ! means that some vision has trouble.
 - A coarse step is 5° of hue, 5% of saturation or 2% of lightness. A fine one is 1°, 1% or 0.5%.

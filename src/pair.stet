@@ -54,13 +54,17 @@ pub fn Pair.troubles(self, palette: Palette, vision: Vision) -> Bool {
 }
 
 // Returns whether palettes commonly make these two alike on purpose. That's so of a color and its
-// bright version, and of the black or white that's nearest to the background or the foreground.
+// bright version, and of the black or white that usually matches the background or the foreground.
 pub fn Pair.is_often_meant(self, palette: Palette) -> Bool {
   is_dark = contrast.is_dark(palette.get(:background))
   match (@first, @second) {
-    (:background, :black) | (:white, :foreground) | (:foreground, :bright_white) => is_dark
-    (:background, :white | :bright_white) | (:black, :foreground) => not is_dark
+    // Some palettes swap black and white, so the name isn't enough.
+    (:background, :black) => is_dark and palette.contrast(:black) <= palette.contrast(:white)
+    (:background, :white | :bright_white) =>
+      not is_dark and palette.contrast(@second) <= palette.contrast(:black)
     (:background, _) => false
+    (:white, :foreground) | (:foreground, :bright_white) => is_dark
+    (:black, :foreground) => not is_dark
     else => @first.column() == @second.column()
   }
 }
