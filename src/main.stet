@@ -27,6 +27,11 @@ claim never uses App.mark_saved except [State.carry_out]
 claim never uses State.carry_out except [State.respond]
 claim never uses ui.quit except [State.carry_out]
 
+// Starting afresh would count edits as saved, or someone else's changes as seen. `main` claims
+// that `open` runs only once.
+claim never uses App.new except [open]
+claim never uses PaletteFile.open except [open]
+
 // How long the program has to finish after a signal such as SIGTERM.
 const time_to_stop = 5s
 
@@ -117,6 +122,8 @@ fn print_unsaved(app: App) {
 }
 
 fn main() -> u8 {
+  claim open.calls.size <= 1
+
   // However the screen closes, it goes on to print the edits that weren't saved.
   claim after run_on_screen(_) returned _ { print_unsaved called }
   claim after run_on_screen(_) failed _ { print_unsaved called }
