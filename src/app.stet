@@ -128,6 +128,15 @@ pub fn App.apply(edit self, action: Action) -> Request? {
       or (old @dialog == :quit and action is :confirm)
   }
 
+  // Nor can it refuse to quit: it does so or asks, and an answer does what the question offered.
+  claim if action is :quit and (old @dialog) is none { result is some(:quit) or @dialog == :quit }
+  claim match (old @dialog, action) {
+    (some(:quit), :confirm) => result is some(:quit)
+    (some(:quit), :save) => result is some(:save(save)) and save.then_quits
+    (some(:overwrite), :confirm) => result is some(:save(save)) and save.overwrites
+    else => true
+  }
+
   // A question is only ever open for the next action, so a later yes can't answer it.
   claim if @dialog is some(dialog) {
     (old @dialog) is none and (dialog, action) is (:quit, :quit) | (:help, :help)
@@ -183,13 +192,19 @@ pub fn App.mark_saved(edit self, palette: Palette) {
   @message = "Saved."
 }
 
-pub fn App.ask_to_overwrite(edit self) { @dialog = :overwrite }
+pub fn App.ask_to_overwrite(edit self) {
+  claim @dialog == :overwrite
+
+  @dialog = :overwrite
+}
 
 pub fn App.mark_failed(edit self, message: Str) {
   // What it was meant to save stays unsaved, even if it's then undone.
   claim every slot: Slot {
     @draft.palette.get(slot) == @saved.get(slot) or @in_doubt.has(slot)
   }
+
+  claim @message == message
 
   @in_doubt = @unsaved()
   @message = message

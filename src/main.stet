@@ -76,6 +76,13 @@ fn State.carry_out(edit self, request: Request) {
     request is :quit or (request is :save(save) and save.then_quits and PaletteFile.save returned _)
   }
 
+  // A save that fails is never passed over in silence.
+  claim after PaletteFile.save(_, _, _) failed _ {
+    App.ask_to_overwrite called or App.mark_failed called
+  }
+
+  claim after PaletteFile.save(_, _, _) failed io.Error(_) { App.mark_failed called }
+  claim if request is :quit { ui.quit called }
   claim @app.draft == old @app.draft
 
   :save(save) = request else return ui.quit()
@@ -96,6 +103,8 @@ fn State.respond(edit self, support: ColorSupport) {
   claim before State.carry_out(_, request) {
     last App.apply returned some(asked) and asked == request
   }
+
+  claim after App.apply(_, _) returned some(_) { State.carry_out called }
 
   if view.show(edit @app, support) is some(request) { @carry_out(request) }
 }
