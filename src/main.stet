@@ -106,6 +106,10 @@ fn State.respond(edit self, support: ColorSupport) {
 
   claim after App.apply(_, _) returned some(_) { State.carry_out called }
 
+  // Drawing changes neither the colors nor which of them are saved.
+  claim @app.saved == old @app.saved or PaletteFile.save returned _
+  claim @app.draft == old @app.draft or App.apply called
+
   if view.show(edit @app, support) is some(request) { @carry_out(request) }
 }
 
