@@ -69,23 +69,25 @@ test "whatever has failed before, a save is refused just when the file is someon
   turns: [(Turn, u8); 8],
 ) {
   theirs = "# Theirs\n"
-  var file = opened()
+  var file = opened(), has_saved = false
   for (turn, shade) in turns {
     match turn {
       :edit_elsewhere => io.save("dusk", theirs)
       :restore_original => io.save("dusk", original)
       else => {
         before = io.read_text("dusk")
-        is_theirs = before == theirs or (before == original and file.text != original)
+        is_theirs = before == theirs or (before == original and has_saved)
         if turn is :faulty_save(good_changes) { Fs.failing_changes = [good_changes] }
         outcome = outcome_of_save(edit file, with_red(shade % 4))
         Fs.failing_changes = []
 
         if turn is :save { expect outcome is not :failed }
         if outcome is not :failed { expect (outcome is :refused) == is_theirs }
-
-        if outcome is :saved { expect on_disk() == with_red(shade % 4) }
         if is_theirs { expect io.read_text("dusk") == before }
+        if outcome is :saved {
+          expect on_disk() == with_red(shade % 4)
+          has_saved = true
+        }
       }
     }
   }
