@@ -1,6 +1,15 @@
 # Notes
 
 ## Open questions
+- **Should edits survive a closed terminal?** They don't, which falls short of rule 7. They're
+  printed on the way out, but a closed window or a dropped connection leaves nowhere to print them.
+  A recovery file would keep them. It would need leave to write somewhere besides the palette, either
+  beside it or in the user's home, and a rule for when it's offered and removed.
+- **Can someone check the simulations against the paper?** The matrices, and the published values in
+  the tests, haven't been compared with their sources. A wrong entry would shift the warnings.
+- **Should x keep the pair when no warning is selected?** It doesn't. From red it chooses the
+  background, which is then shown beside the foreground, so a second x chooses that and not red.
+  The alternative is to keep red beside the background until another color is chosen.
 - **Should total color blindness be simulated?** It isn't. It's very rare, and it makes every two
   equally bright hues look alike. Warnings have to reflect every simulation, so adding it would break
   the spec's rule about equally bright hues.
@@ -34,6 +43,10 @@
   number, and exit code 1.
 - If something else has changed the file, saving asks first. Overwriting drops all of that change,
   and leaves the editor open, even if the save was asked for on the way out.
+- Quitting doesn't look at the file. So colors that were saved, and then overwritten by something
+  else, don't count as unsaved.
+- Saving follows a symbolic link, but other hard links keep the old colors. It makes no folders, so
+  a missing one is only reported at the first save.
 - A save waits up to 3 seconds for another editor's save of the same file, and then fails.
 - A save that fails may still have replaced the file. So the colors that it would have changed count
   as unsaved, even if they're undone, until a save succeeds.

@@ -45,7 +45,9 @@ worst, and that two more kinds have trouble. The simulations are those of Machad
 Fernandes (2009). They're approximate, the blue-blind one most of all.
 
 ## What's proved
-The proofs stop at the editor's state. Which action a key leads to, and what's drawn, are only tested.
+The proofs stop at the editor's state. In the table of keys, only y says yes, and every key but
+Ctrl-C, Ctrl-L and Ctrl-Z has an action. The rest of the way from a key to its action, and what's
+drawn, are only tested.
 
 - **Warnings.** The list that the screen is given has every pair that scores under its threshold for
   any vision, whichever is previewed. Each warning gives its pair's worst score, which is under the
@@ -59,13 +61,14 @@ The proofs stop at the editor's state. Which action a key leads to, and what's d
   sizes of the steps, are only tested.
 - **Saving.** The colors that are handed to the file are the real ones. The preview makes no
   difference to them, or to what any action does to the palette. Turning them into text, and reading
-  that back, are only tested.
-- **Other people's changes.** If a save finds that something else has changed the file, it replaces
-  that only after a yes. A change that another program makes in the instant before the file is
-  replaced can still be lost.
+  that back, are only tested. A save that's asked for is tried, and one that fails either asks to
+  overwrite or leaves its colors marked as unsaved.
+- **Other people's changes.** If a save finds a text in the file that the editor didn't last read or
+  save, and hasn't tried to save since, it replaces that only after a yes. A change that another
+  program makes in the instant before the file is replaced can still be lost.
 - **Quitting.** The quit action ends the editor only if no color is unsaved, after a yes, or after a
-  save that succeeded. Nothing but a successful write marks colors as saved. Ctrl-C, signals and the
-  printing of unsaved edits are only tested.
+  save that succeeded. Otherwise it asks. Nothing but a successful write marks colors as saved.
+  Ctrl-C, signals and the printing of unsaved edits are only tested. Closing the terminal loses them.
 
 ## What's only tested
 - Contrast and ΔE match published values. All 16 million colors survive the trip through hue,
@@ -79,7 +82,9 @@ The proofs stop at the editor's state. Which action a key leads to, and what's d
   each color that's drawn and none of the numbers. The numbers, and the colors that are saved, are
   the same on terminals with fewer colors.
 - What's saved opens as the same colors, and keeps the rest of the file. A failing disk or a power
-  cut leaves the old file or the new one, and two editors don't overwrite each other unasked.
+  cut leaves the old file or the new one, and two editors don't overwrite each other unasked. A
+  save that failed isn't taken for someone else's change, and one that's kept waiting gives up.
+- The message stays on a screen of 2 to 48 rows, and each ! on one of 40 to 87 columns.
 - In random sessions, with a disk that fills and someone else editing the file, each edit ends up in
   the file or is printed on the way out.
 
