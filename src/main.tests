@@ -4,6 +4,7 @@ import system { FakeDisk, FakeEnv, FakeLog, FakeStdin, FakeStdout }
 import tasks
 import unix { FakeTerminal }
 import extra/tui
+import ./palette { Palette }
 
 with Env = FakeEnv { vars: Map(), arguments: ["dusk.txt"] },
   Fs, Disk, FileInfo, FileControl = FakeDisk.new(),
@@ -85,6 +86,26 @@ test "after SIGTERM, the terminal is put back and the edits are printed" {
   _ = run_with("l")
   expect Terminal.mode is :normal and Signals.exit_signal == :term
   expect Stdout.out.ends_with("red = #de5851\n")
+}
+
+// A file with a comment, and then the whole starter palette but for this red.
+fn starter_with(red: Str = "#e0605a") -> Text {
+  "# Dusk\n" + document.Document.parse("").text_with(Palette.starter()).replace("#e0605a", red)
+}
+
+test "closing the terminal leaves the edits in a rescue copy" {
+  io.save("dusk.txt", starter_with())
+  Signals.after(2s, :hup)
+  _ = run_with("lllv")
+  expect saved() == starter_with()
+  expect io.read_text("dusk.txt.unsaved") == starter_with("#db4740")
+}
+
+test "there's no rescue copy of edits that were given up, saved or undone" {
+  io.save("dusk.txt", starter_with())
+  Signals.after(2s, :hup)
+  _ = run_with(each("lqy", "l\x03\x03", "lw", "lu"))
+  expect io.list_names(".") == ["dusk.txt"]
 }
 
 test "a save that fails says why, and doesn't quit" {
