@@ -4,8 +4,9 @@ import io
 import sockets { FakeSignals }
 import system { FakeDisk, FakeEnv, FakeLog, FakeStdin, FakeStdout }
 import tasks
-import unix { FakeTerminal }
+import unix { FakeTerminal, SignalKind }
 import ./app { Dialog }
+import ./document { Document }
 import ./draft { Draft }
 import ./main as program
 import ./palette { Palette, Slot }
@@ -32,6 +33,17 @@ table Step           | keys: Str {
   ctrl_c             | "\x03"
   edit_elsewhere     | ""
   fill_or_clear_disk | ""
+}
+
+// What ends the editor, if it's still open after the last step. Where hangups are ignored, as under
+// nohup, a closed terminal only ends the input.
+type Cut = hangup | terminate | interrupt | end_of_input
+
+table signal_of(cut: Cut) -> SignalKind? {
+  :hangup       => :hup
+  :terminate    => :term
+  :interrupt    => :int
+  :end_of_input => none
 }
 
 // Every version of the file has the same size, so only its bytes can tell them apart.
@@ -111,6 +123,16 @@ fn Model.unsaved_report(self) -> Text {
     + edited.map(slot => "{slot.name} = {@draft.palette.get(slot).hex()}\n").join("")
 }
 
+// Returns all that the folder should hold at the end.
+fn Model.files(self) -> Map<Text, Text> {
+  var files: Map<Text, Text> = Map.of_pairs([("dusk.txt", @file)])
+  if @exit_code is none and not @edited().is_empty() and not @is_disk_full {
+    files["dusk.txt.unsaved"] = file_text(0, @draft.palette)
+  }
+
+  files
+}
+
 // Keeps pace with the keys, and does the other steps, until the model says that the editor has
 // ended.
 fn play(steps: [Step]) -> Model {
@@ -131,17 +153,24 @@ fn play(steps: [Step]) -> Model {
   model
 }
 
-fn check_session(steps: [Step]) {
+fn check_session(steps: [Step], cut: Cut = :terminate) {
   run_as_written()
   io.save("dusk.txt", Model {}.file)
 
   // The fakes only deliver what was scheduled before the editor began to wait. There's a step each
-  // second, and then a signal, in case the editor is still open.
+  // second, and then the cut, in case the editor is still open.
   for at, step in steps {
     if not step.keys.is_empty() { Stdin.after(1s * (at + 1), step.keys) }
   }
 
-  Signals.after(1s * (steps.size + 2), :term)
+  end = 1s * (steps.size + 2)
+  if signal_of(cut) is some(signal) {
+    Signals.after(end, signal)
+  } else {
+    Stdin.after(end, "")
+    Stdin.stays_open = false
+  }
+
   (code, model) = tasks.all(
     () => program.main(),
     () => {
@@ -152,20 +181,32 @@ fn check_session(steps: [Step]) {
   )
 
   expect code == (model.exit_code else 130)
-  expect (Signals.exit_signal is none) == (model.exit_code is not none)
-  expect io.read_text("dusk.txt") == model.file
+  expect Signals.exit_signal == if model.exit_code is none { signal_of(cut) } else { none }
+  files = Map.of(io.list_names("."), name => (name, io.read_text("./{name}")))
+  expect files == model.files()
 
-  // What's printed after the screen has closed is all that the user has left of the edits.
+  // Unless the user ended the editor, the latest colors open from one of the files.
+  if model.exit_code is none and not model.is_disk_full {
+    expect files.any((_, text) => Document.parse(text).palette() == model.draft.palette)
+  }
+
+  // With no copy, what's printed after the screen has closed is all that's left of the edits.
   printed = Stdout.out.utf8_lossy()
   expect printed.ends_with(model.unsaved_report())
   expect printed.contains("weren't saved") == not model.unsaved_report().is_empty()
 }
 
-test "each edit ends up in the file or is printed, and the file changes only when asked" (
+test "each edit ends up in the file, or is rescued and printed, and the file changes only when asked" (
   steps: [Step; 20],
+  cut: Cut,
 ) {
   set_time_limit(120s)
-  check_session([Step.darken] + steps)
+  check_session([Step.darken] + steps, cut)
+}
+
+test "however the editor is cut short, even at a question, the edits are rescued" {
+  set_time_limit(120s)
+  check_session([:darken, :edit_elsewhere, each(Step.all)], each(Cut.all))
 }
 
 test "edits to several colors are all printed, the background's too" {

@@ -1,6 +1,7 @@
 // Types into the built program, PROGRAM, on a terminal of its own, and checks what it draws.
 //
-// It opens, edits and saves a real file. Whole screens are tested in src/view.tests.
+// It opens, edits and saves a real file, and closes a real terminal. Whole screens are tested in
+// src/view.tests.
 import exec
 import io
 import net
@@ -16,7 +17,10 @@ fn wait_for(terminal: net.Conn, edit screen: tui.Pane, text: Str) {
   }
 }
 
-fn main() {
+// Far more than anyone would write, all of which has to survive a save.
+const comments = "# a comment\n".repeat(10_000)
+
+fn start() -> exec.Child {
   program = settings.program("PROGRAM") else panic("PROGRAM isn't set")
   options = exec.Start {
     input: :terminal,
@@ -26,12 +30,12 @@ fn main() {
     input_permit: exec.any_input(),
   }
 
-  // Far more than anyone would write, all of which has to survive the save.
-  comments = "# a comment\n".repeat(10_000)
-  io.make_folders("themes")
-  io.save("themes/dusk.txt", "{comments}green = #00ff00  # success\n")
-
   :started(child) = exec.start("{program} themes/dusk.txt", options) else panic("it didn't start")
+  child
+}
+
+fn edit_and_save() {
+  child = start()
   terminal = Exec.stream(child, :input) else panic("it has no terminal")
   var screen = tui.Pane.new(80, 24, 0)
   wait_for(terminal, edit screen, "red #e0605a")
@@ -49,4 +53,28 @@ fn main() {
   if not io.read_text("themes/dusk.txt").starts_with("{comments}green = #00f500  # success\n") {
     panic("it didn't save the real green in its place")
   }
+}
+
+fn edit_and_close() {
+  before = io.read_text("themes/dusk.txt")
+  child = start()
+  terminal = Exec.stream(child, :input) else panic("it has no terminal")
+  var screen = tui.Pane.new(80, 24, 0)
+  wait_for(terminal, edit screen, "red #e0605a")
+  terminal.add("lllv".bytes)
+  wait_for(terminal, edit screen, "red #db4740")
+  Net.close(terminal)
+
+  _ = exec.wait_for_end(child)
+  if io.read_text("themes/dusk.txt") != before { panic("it changed the palette unasked") }
+  if io.read_text("themes/dusk.txt.unsaved") != before.replace("#e0605a", "#db4740") {
+    panic("the rescue copy isn't what a save would have written")
+  }
+}
+
+fn main() {
+  io.make_folders("themes")
+  io.save("themes/dusk.txt", "{comments}green = #00ff00  # success\n")
+  edit_and_save()
+  edit_and_close()
 }
