@@ -49,6 +49,7 @@ pub type Action =
   | redo
   | save
   | quit
+  | interrupt
   | help
   | confirm
   // A key that has no job, apart from closing a dialog.
@@ -57,7 +58,7 @@ pub type Action =
 pub type Dialog = help | quit | overwrite
 
 // What the app asks of the world outside it.
-pub type Request = save(Save) | quit
+pub type Request = save(Save) | quit | interrupt
 pub data Save { palette: Palette, overwrites: Bool = false, then_quits: Bool = false }
 
 pub fn App.new(palette: Palette, file_name: Str, greeting: Str = "") -> App {
@@ -128,6 +129,11 @@ pub fn App.apply(edit self, action: Action) -> Request? {
       or (old @dialog == :quit and action is :confirm)
   }
 
+  // Ctrl-C asks once if there are edits, and otherwise ends the editor.
+  claim (result == :interrupt)
+    == (action is :interrupt
+      and (old @dialog == :quit or (@draft.palette == @saved and @in_doubt.is_empty())))
+
   // Nor can it refuse to quit: it does so or asks, and an answer does what the question offered.
   claim if action is :quit and (old @dialog) is none { result is some(:quit) or @dialog == :quit }
   claim match (old @dialog, action) {
@@ -139,11 +145,13 @@ pub fn App.apply(edit self, action: Action) -> Request? {
 
   // A question is only ever open for the next action, so a later yes can't answer it.
   claim if @dialog is some(dialog) {
-    (old @dialog) is none and (dialog, action) is (:quit, :quit) | (:help, :help)
+    (old @dialog) is none and (dialog, action) is (:quit, :quit | :interrupt) | (:help, :help)
   }
 
   @message.clear()
-  if @dialog.take() is some(dialog) { return @answer(dialog, action) }
+  asked = @dialog.take()
+  if action is :interrupt and (asked == :quit or @unsaved().is_empty()) { return :interrupt }
+  if asked is some(dialog) { return @answer(dialog, action) }
 
   match action {
     :move(direction) => @chosen = @chosen.neighbor(direction)
@@ -168,6 +176,7 @@ pub fn App.apply(edit self, action: Action) -> Request? {
     }
     :save => return :save(Save { palette: @palette() })
     :quit => if @unsaved().is_empty() { return :quit } else { @dialog = :quit }
+    :interrupt => @dialog = :quit
     :help => @dialog = :help
     :confirm | :other => {}
   }

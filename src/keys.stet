@@ -27,18 +27,21 @@ pub table action_for(key: tui.Key, mods: tui.Mods) -> Action? {
   :char('w')               | :plain => :save
   :char('s')               | :ctrl  => :save
   :char('q')               | :plain => :quit
+  :char('c')               | :ctrl  => :interrupt
   :char('?')               | :plain => :help
   :char('y')               | :plain => :confirm
-  :char('c' | 'l' | 'z')   | :ctrl  => none
+  :char('l' | 'z')         | :ctrl  => none
   _                        | _      => :other
 }
 
-// Only y says yes, so no slip of another key gives up edits or overwrites a file.
+// Only y says yes and only Ctrl-C interrupts, so no slip of another key gives up edits or
+// overwrites a file.
 claim every key: tui.Key, mods: tui.Mods {
   (action_for(key, mods) == :confirm) == (key is :char('y') and mods is :plain)
+    and (action_for(key, mods) == :interrupt) == (key is :char('c') and mods is :ctrl)
 }
 
-// Every key reaches the app, and so closes a question, but for interrupt, redraw and suspend.
+// Every key reaches the app, and so closes a question, but for redraw and suspend.
 claim every key: tui.Key, mods: tui.Mods {
-  (action_for(key, mods) is none) == (mods is :ctrl and key is :char('c' | 'l' | 'z'))
+  (action_for(key, mods) is none) == (mods is :ctrl and key is :char('l' | 'z'))
 }

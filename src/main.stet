@@ -21,7 +21,7 @@ Options is cli.Cli { file as "FILE" }
 
 claim never uses files except [PaletteFile.open, PaletteFile.save]
 
-// So the claims on `carry_out` cover every save, and every exit but an interruption.
+// So the claims on `carry_out` cover every save, and every exit that the user asks for.
 claim never uses PaletteFile.save except [State.carry_out]
 claim never uses App.mark_saved except [State.carry_out]
 claim never uses State.carry_out except [State.respond]
@@ -38,7 +38,15 @@ const time_to_stop = 5s
 // The mouse is left to the terminal, so that a color's code can be selected and copied.
 const screen_options = ui.Options { uses_mouse: false, uses_alt: false }
 
-type State { app: App, file: PaletteFile }
+// As a shell reports Ctrl-C.
+const interrupted_code = 130
+
+type State {
+  app: App,
+  file: PaletteFile,
+  // This is set when the user ends the editor. If it ends without one, it was cut short.
+  exit_code: u8? = none,
+}
 
 fn open(path: Path) -> State {
   file = PaletteFile.open(path)
@@ -73,7 +81,8 @@ fn State.carry_out(edit self, request: Request) {
 
   // A save that fails never ends the editor.
   claim before ui.quit() {
-    request is :quit or (request is :save(save) and save.then_quits and PaletteFile.save returned _)
+    request is :quit | :interrupt
+      or (request is :save(save) and save.then_quits and PaletteFile.save returned _)
   }
 
   // A save that fails is never passed over in silence.
@@ -82,10 +91,11 @@ fn State.carry_out(edit self, request: Request) {
   }
 
   claim after PaletteFile.save(_, _, _) failed io.Error(_) { App.mark_failed called }
-  claim if request is :quit { ui.quit called }
+  claim if request is :quit | :interrupt { ui.quit called }
+  claim @exit_code == old @exit_code or ui.quit called
   claim @app.draft == old @app.draft
 
-  :save(save) = request else return ui.quit()
+  :save(save) = request else return @end(if request is :quit { 0 } else { interrupted_code })
   @file.save(save.palette, save.overwrites) catch e {
     return match e {
       palette_file.ChangedElsewhere(_) => @app.ask_to_overwrite()
@@ -94,7 +104,12 @@ fn State.carry_out(edit self, request: Request) {
   }
 
   @app.mark_saved(save.palette)
-  if save.then_quits { ui.quit() }
+  if save.then_quits { @end(0) }
+}
+
+fn State.end(edit self, exit_code: u8) {
+  @exit_code = exit_code
+  ui.quit()
 }
 
 // Draws the screen, and handles the key that was pressed, if there was one.
@@ -110,13 +125,16 @@ fn State.respond(edit self, support: ColorSupport) {
   claim @app.saved == old @app.saved or PaletteFile.save returned _
   claim @app.draft == old @app.draft or App.apply called
 
+  // Nor does it count as the user's ending the editor.
+  claim @exit_code == old @exit_code or State.carry_out called
+
   if view.show(edit @app, support) is some(request) { @carry_out(request) }
 }
 
 // Takes over the terminal, runs the view until it ends, and then puts the terminal back.
-fn run_on_screen(edit state: State) -> ui.Ending {
+fn run_on_screen(edit state: State) {
   support = terminal.palette(:output)
-  (ending, received) = terminal.full_screen(time_to_stop, screen => with ScreenIo = screen.io() {
+  (_, received) = terminal.full_screen(time_to_stop, screen => with ScreenIo = screen.io() {
     ui.run(edit state, screen_options, (edit draft, edit provider) => with ui.View = edit provider {
       draft.respond(support)
     })
@@ -124,7 +142,6 @@ fn run_on_screen(edit state: State) -> ui.Ending {
 
   // If a signal stopped the program, it exits by that signal once main has returned.
   if received is some(signal) { Signals.exit_with_signal(signal) }
-  ending
 }
 
 // They're printed as lines of a palette file, so that they can be pasted back.
@@ -151,14 +168,11 @@ fn main() -> u8 {
     }
   }
 
-  ending = run_on_screen(edit state) catch e {
+  run_on_screen(edit state) catch e {
     print_unsaved(state.app)
     return io.report(1, "palette: can't use the terminal: {e}")
   }
 
   print_unsaved(state.app)
-  match ending {
-    :quit => 0
-    :interrupted => 130  // as a shell reports Ctrl-C
-  }
+  state.exit_code else interrupted_code
 }

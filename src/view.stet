@@ -2,7 +2,7 @@
 import colors { ColorSupport }
 import extra/term_ui as ui
 import extra/tui { Style }
-import ./app { Action, App, Request }
+import ./app { App, Request }
 import ./keys
 import ./panels/comparison
 import ./panels/dialogs
@@ -17,12 +17,7 @@ pub fn show(edit app: App, support: ColorSupport) -> Request? {
   var request: Request? = none
   ui.intercept_keys(event => {
     :key(key, mods) = event else return false
-
-    // Ctrl-C asks once if there are edits, and is otherwise left to interrupt the program.
-    asks_first =
-      key is :char('c') and mods is :ctrl and app.dialog != :quit and not app.unsaved().is_empty()
-    action: Action? = if asks_first { :quit } else { keys.action_for(key, mods) }
-    request = app.apply(action else return false)
+    request = app.apply(keys.action_for(key, mods) else return false)
     true
   })
 
