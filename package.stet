@@ -2,4 +2,5 @@ stet 55 sha384:26ddffcae810c9e652173bd82c143449b901fbec22662ef3d37be99e9c436ea6b
 
 // All that this program may access. If its code needs more, stet check says what to add.
 limits src/main.stet
-  may edit args, palette.txt
+  // A rescue copy goes beside the palette, wherever that is, and no narrower line can name it.
+  may edit anything

@@ -5,11 +5,13 @@ import cli
 import colors { ColorSupport }
 import io
 import screen_io { ScreenIo }
+import system { Setting }
 import terminal
 import extra/term_ui as ui
 import ./app { App, Request }
 import ./document
 import ./palette_file { PaletteFile }
+import ./rescue { Copies }
 import ./view
 
 // Tunes a terminal color palette, and warns of pairs that are hard to read or easy to confuse.
@@ -19,7 +21,10 @@ data Options {
 
 Options is cli.Cli { file as "FILE" }
 
-claim never uses files except [PaletteFile.open, PaletteFile.save]
+// The limits in package.stet can't name what's beside a file, so it's this claim, with those on the
+// two functions that write, that keeps the program to the palette and its copies.
+claim never uses files except [PaletteFile.open, PaletteFile.save, Copies.add]
+claim never uses Copies.add except [State.leave_unsaved]
 
 // So the claims on `carry_out` cover every save, and every exit that the user asks for.
 claim never uses PaletteFile.save except [State.carry_out]
@@ -44,11 +49,13 @@ const interrupted_code = 130
 type State {
   app: App,
   file: PaletteFile,
+  copies: Copies,
   // This is set when the user ends the editor. If it ends without one, it was cut short.
   exit_code: u8? = none,
 }
 
-fn open(path: Path) -> State {
+fn open(name: Setting) -> State {
+  path: Path = "{name}"
   file = PaletteFile.open(path)
   missing = file.document.missing()
   greeting = if file.text is none {
@@ -60,7 +67,11 @@ fn open(path: Path) -> State {
       + missing.map(slot => slot.name).join(", ")
   }
 
-  State { app: App.new(file.document.palette(), path.display(), greeting), file }
+  State {
+    app: App.new(file.document.palette(), path.display(), greeting),
+    file,
+    copies: Copies.beside(name),
+  }
 }
 
 fn State.carry_out(edit self, request: Request) {
@@ -144,35 +155,62 @@ fn run_on_screen(edit state: State) {
   if received is some(signal) { Signals.exit_with_signal(signal) }
 }
 
-// They're printed as lines of a palette file, so that they can be pasted back.
-fn print_unsaved(app: App) {
-  if app.unsaved().is_empty() { return }
+// Keeps the edits in a rescue copy, unless the user gave them up. They're also printed, as lines of
+// a palette file, so that they can be pasted back.
+fn State.leave_unsaved(self) {
+  claim Copies.add called == (@exit_code is none and not @app.unsaved().is_empty())
+
+  // The copy has what a save would have written.
+  claim before Copies.add(_, text) { text == @file.document.text_with(@app.draft.palette) }
+
+  // Printing on a terminal that has gone may never finish, so the copy comes first.
+  claim before Copies.add(_, _) { Console.print never called }
+
+  unsaved = @app.unsaved()
+  if unsaved.is_empty() { return }
+
+  note = if @exit_code is none {
+    @rescue()
+  } else {
+    "There's no rescue copy, since you chose to quit."
+  }
+
+  Console.print("# {system.unquoted_line(note)}")
   Console.print("# These edits weren't saved:")
-  for slot in app.unsaved() { Console.print(document.entry_text(app.palette(), slot)) }
+  for slot in unsaved { Console.print(document.entry_text(@app.palette(), slot)) }
+}
+
+// Returns a sentence that names the copy, or says why there's none.
+fn State.rescue(self) -> Text {
+  path = @copies.add(@file.document.text_with(@app.palette())) catch e {
+    return "A rescue copy couldn't be written: {e.reason}"
+  }
+
+  "There's a rescue copy in {path}"
 }
 
 fn main() -> u8 {
   claim open.calls.size <= 1
 
-  // However the screen closes, it goes on to print the edits that weren't saved.
-  claim after run_on_screen(_) returned _ { print_unsaved called }
-  claim after run_on_screen(_) failed _ { print_unsaved called }
+  // However the screen closes, it goes on to deal with the edits that weren't saved.
+  claim after run_on_screen(_) returned _ { State.leave_unsaved called }
+  claim after run_on_screen(_) failed _ { State.leave_unsaved called }
 
   options = cli.read<Options>("palette") catch e { return cli.report(e) }
-  path: Path = if options.file is some(file) { file.path() } else { "palette.txt" }
-  var state = open(path) catch e {
+  name: Setting = if options.file is some(file) { file.setting() } else { "palette.txt" }
+  var state = open(name) catch e {
     return match e {
       io.Error(error) => io.report(1, "palette: {error}")
       document.BadLine(bad) =>
-        io.report(1, "palette: {path}, line {bad.number}: {bad.problem.message}")
+        io.report(1, "palette: {name}, line {bad.number}: {bad.problem.message}")
     }
   }
 
   run_on_screen(edit state) catch e {
-    print_unsaved(state.app)
+    state.leave_unsaved()
     return io.report(1, "palette: can't use the terminal: {e}")
   }
 
-  print_unsaved(state.app)
+  state.leave_unsaved()
   state.exit_code else interrupted_code
 }

@@ -78,6 +78,7 @@ test "edits that are given up are printed" {
   io.save("dusk.txt", dusk)
   (keys, code) = each(("lqy", 0), ("l\x03\x03", 130))
   expect run_with(keys) == code and saved() == dusk
+  expect Stdout.out.contains("# There's no rescue copy, since you chose to quit.\n")
   expect Stdout.out.ends_with("# These edits weren't saved:\nred = #f50000\n")
 }
 
@@ -99,6 +100,38 @@ test "closing the terminal leaves the edits in a rescue copy" {
   _ = run_with("lllv")
   expect saved() == starter_with()
   expect io.read_text("dusk.txt.unsaved") == starter_with("#db4740")
+  expect Stdout.out.ends_with(
+    "# There's a rescue copy in dusk.txt.unsaved\n# These edits weren't saved:\nred = #db4740\n"
+  )
+}
+
+test "if the copy can't be written, the edits are printed with the reason" {
+  Fs.free_bytes = 0
+  Signals.after(2s, :term)
+  _ = run_with("l")
+  expect io.list_names(".").is_empty() and Stdout.out.ends_with("red = #de5851\n")
+  expect Stdout.out.contains("# A rescue copy couldn't be written: the disk is full\n")
+}
+
+test "whatever the palette is called, what's printed is a palette file" {
+  Env.arguments = ["dusk\nred = \x1b[2J"]
+  Signals.after(2s, :term)
+  _ = run_with("l")
+  (_, some(printed)) = Stdout.out.utf8_lossy().cut_text("# There's") else panic("there's no copy")
+  expect not printed.contains("\x1b") and io.exists("dusk\nred = \x1b[2J.unsaved")
+  expect document.Document.parse("#{printed}").palette().get(:red).hex() == "#de5851"
+}
+
+test "the edits are rescued if the terminal closes while a save waits for another editor's" {
+  io.save("dusk.txt", starter_with())
+  Signals.after(2s, :hup)
+  _ = tasks.all(
+    () => {
+      _ = run_with("lw")
+      expect io.read_text("dusk.txt.unsaved") == starter_with("#de5851")
+    },
+    () => stall_a_save(1h),
+  )
 }
 
 test "there's no rescue copy of edits that were given up, saved or undone" {
@@ -160,6 +193,14 @@ test "a file that something else has changed is overwritten only after y" {
   expect if overwrites { saved().contains("#f50000") } else { saved() == "# Theirs\n" }
 }
 
+// Acts as another editor that takes this long over a save, which changes nothing.
+fn stall_a_save(delay: Duration) {
+  io.update("dusk.txt", current => {
+    _ = tasks.sleep(delay)
+    copy (current else [])
+  })
+}
+
 test "a save gives up if another editor is stuck in the middle of its own" {
   io.save("dusk.txt", dusk)
   Stdin.after(10s, "qy")
@@ -169,10 +210,7 @@ test "a save gives up if another editor is stuck in the middle of its own" {
       expect Stdout.out.contains("Not saved: ") and Stdout.out.ends_with("red = #f50000\n")
       code
     },
-    () => io.update("dusk.txt", _ => {
-      _ = tasks.sleep(1h)
-      copy dusk.bytes
-    }),
+    () => stall_a_save(1h),
   )
 
   expect code == 0 and saved() == dusk
