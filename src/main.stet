@@ -23,7 +23,7 @@ Options is cli.Cli { file as "FILE" }
 
 // The limits in package.stet can't name what's beside a file, so it's this claim, with those on the
 // two functions that write, that keeps the program to the palette and its copies.
-claim never uses files except [PaletteFile.open, PaletteFile.save, Copies.add]
+claim never uses files except [PaletteFile.open, PaletteFile.save, Copies.latest, Copies.add]
 claim never uses Copies.add except [State.leave_unsaved]
 
 // So the claims on `carry_out` cover every save, and every exit that the user asks for.
@@ -67,11 +67,10 @@ fn open(name: Setting) -> State {
       + missing.map(slot => slot.name).join(", ")
   }
 
-  State {
-    app: App.new(file.document.palette(), path.display(), greeting),
-    file,
-    copies: Copies.beside(name),
-  }
+  copies = Copies.beside(name)
+  notice = if copies.latest() is some(latest) { "{latest} holds unsaved edits. " } else { "" }
+  message = (notice + greeting).trim_end()
+  State { app: App.new(file.document.palette(), path.display(), message), file, copies }
 }
 
 fn State.carry_out(edit self, request: Request) {

@@ -24,6 +24,22 @@ fn run_with(keys: Str) -> u8 {
   main()
 }
 
+// Returns what's on the screen at this time. The keys are typed after 1 s.
+fn screen_at(time: Duration, keys: Str) -> Text {
+  start = Stdout.out.size
+  (_, shown) = tasks.all(
+    () => run_with(keys),
+    () => {
+      _ = tasks.sleep(time)
+      var pane = tui.Pane.new(80, 24, 0)
+      _ = pane.push(Stdout.out[start..])
+      pane.frame(0).text()
+    },
+  )
+
+  shown
+}
+
 fn saved() -> Text { io.read_text("dusk.txt") }
 
 test "q quits, the terminal is put back, and nothing is written" {
@@ -103,6 +119,30 @@ test "closing the terminal leaves the edits in a rescue copy" {
   expect Stdout.out.ends_with(
     "# There's a rescue copy in dusk.txt.unsaved\n# These edits weren't saved:\nred = #db4740\n"
   )
+}
+
+test "opening a palette names its latest rescue copy, and neither loads nor changes any" {
+  Env.arguments = ["themes/dusk.txt"]
+  io.make_folders("themes")
+  io.save("themes/dusk.txt", starter_with())
+  io.save("themes/dusk.txt.unsaved", starter_with("#db4740"))
+
+  Signals.after(2s, :term)
+  screen = screen_at(500ms, "l")
+  expect screen.contains("\n dusk.txt.unsaved holds unsaved edits.")
+  expect screen.contains("red #e0605a") and Stdout.out.ends_with("red = #de5851\n")
+  expect io.read_text("themes/dusk.txt.unsaved2") == starter_with("#de5851")
+
+  expect screen_at(500ms, "lwq").contains("\n dusk.txt.unsaved2 holds unsaved edits.")
+  expect io.read_text("themes/dusk.txt.unsaved") == starter_with("#db4740")
+  expect io.read_text("themes/dusk.txt.unsaved2") == starter_with("#de5851")
+}
+
+test "a rescue copy is named ahead of whatever else there is to say about the file" {
+  (text, more) = each((none, "This is a new file"), (some(dusk), "The file lacks 17 colors"))
+  if text is some(contents) { io.save("dusk.txt", contents) }
+  io.save("dusk.txt.unsaved", dusk)
+  expect screen_at(500ms, "q").contains("\n dusk.txt.unsaved holds unsaved edits. {more}")
 }
 
 test "if the copy can't be written, the edits are printed with the reason" {
@@ -237,17 +277,8 @@ test "it says so if there's no terminal" {
 fn screen_with(name: Str, value: Str) -> Text {
   Env.vars = Map.of_pairs([("TERM", "xterm")])
   Env.vars[name] = value
-  start = Stdout.out.size
   Stdin.after(3s, "qy")
-  shown = tasks.map_index(2, task => {
-    if task == 0 { return "{run_with("nnvl")}" }
-    _ = tasks.sleep(2s)
-    var pane = tui.Pane.new(80, 24, 0)
-    _ = pane.push(Stdout.out[start..])
-    pane.frame(0).text()
-  })
-
-  shown[1]
+  screen_at(2s, "nnvl")
 }
 
 test "a terminal with fewer colors says so, and shows the same numbers" {

@@ -20,6 +20,14 @@ pub fn Copies.beside(palette: Setting) -> Copies {
   }
 }
 
+// Returns the name of the copy with the highest number, without its folder.
+pub fn Copies.latest(self) -> Text? {
+  claim never uses files except [files.read]
+
+  number = @highest_number()
+  if number.is_zero() { none } else { @first_name + digits_of(number) }
+}
+
 // Writes the next copy, and returns its path.
 pub fn Copies.add(self, text: Str) -> Text {
   // It never replaces or removes a file.
@@ -30,7 +38,7 @@ pub fn Copies.add(self, text: Str) -> Text {
   var number = @highest_number()
   loop {
     number = number.add(one)
-    digits = if number == one { "" } else { number.decimal() }
+    digits = digits_of(number)
     path: Path = "{@folder}/{@first_name}{digits}"
 
     // Another editor may be taking this name, as when a window closes with several open.
@@ -49,6 +57,10 @@ fn Copies.highest_number(self) -> Nat {
   }
 
   highest
+}
+
+fn digits_of(number: Nat) -> Text {
+  if number == one { "" } else { number.decimal() }
 }
 
 // Only a name that `add` could have given is a copy's.

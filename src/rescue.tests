@@ -21,6 +21,8 @@ test "a copy takes the number after the highest" {
   for other in ["dusk.unsaved50", "themes/old_dusk.unsaved50"] { Fs.files[other] = [] }
   expect Copies.beside("themes/dusk").add(ours) == "themes/dusk.unsaved{next}"
   expect Fs.files["themes/dusk.unsaved{next}"] == ours.bytes
+  expect Copies.beside("themes/dusk").latest() == "dusk.unsaved{next}"
+  expect Copies.beside("themes/dus").latest() is none
 }
 
 test "a copy replaces nothing, even if the folder can't be listed" (taken: [Bool; 4]) {
