@@ -2,7 +2,7 @@
 import sockets { FakeSignals }
 import system { FakeDisk, FakeEnv, FakeLog, FakeStdin, FakeStdout }
 import tasks
-import unix { FakeTerminal }
+import unix { FakeTerminal, SignalKind }
 import extra/tui
 import ./palette { Palette }
 
@@ -172,6 +172,23 @@ test "the edits are rescued if the terminal closes while a save waits for anothe
     },
     () => stall_a_save(1h),
   )
+}
+
+test "every signal that can be caught, and would end the editor, leaves a rescue copy" {
+  set_time_limit(120s)
+  io.save("dusk.txt", starter_with())
+  signal = each(SignalKind.all.filter(kind => kind.can_be_received))
+  Signals.after(2s, signal)
+  Stdin.after(3s, "qy")
+  _ = run_with("l")
+
+  // These resize, suspend or resume a program, or do nothing to it.
+  if signal is :winch | :tstp | :cont | :chld | :urg {
+    expect Signals.exit_signal is none and not io.exists("dusk.txt.unsaved")
+  } else {
+    expect Signals.exit_signal == signal and Terminal.mode is :normal
+    expect io.read_text("dusk.txt.unsaved") == starter_with("#de5851")
+  }
 }
 
 test "there's no rescue copy of edits that were given up, saved or undone" {
