@@ -5,8 +5,11 @@ import cli
 import colors { ColorSupport }
 import io
 import screen_io { ScreenIo }
+import sockets
 import system { Setting }
+import tasks
 import terminal
+import unix { SignalKind }
 import extra/term_ui as ui
 import ./app { App, Request }
 import ./document
@@ -141,17 +144,40 @@ fn State.respond(edit self, support: ColorSupport) {
   if view.show(edit @app, support) is some(request) { @carry_out(request) }
 }
 
+// The screen catches the four usual requests to stop. This returns the other signals that would
+// end the program on the spot, and that can be caught here.
+fn other_signals() -> List<SignalKind> {
+  SignalKind.all.filter(signal => {
+    signal is not :term | :int | :hup | :quit
+      and signal is not :winch | :tstp | :cont | :chld | :urg
+      and can_catch(signal)
+  })
+}
+
+// A Mac lacks some of Linux's signals, and `receive_signals` panics if it can't catch one.
+fn can_catch(signal: SignalKind) -> Bool {
+  if not signal.can_be_received { return false }
+  level = Signals.open_queue([signal]) else return false
+  _ = Signals.release(level, failed: false)
+  true
+}
+
 // Takes over the terminal, runs the view until it ends, and then puts the terminal back.
-fn run_on_screen(edit state: State) {
+fn run_on_screen(edit state: State, signals: sockets.SignalQueue) {
   support = terminal.palette(:output)
-  (_, received) = terminal.full_screen(time_to_stop, screen => with ScreenIo = screen.io() {
-    ui.run(edit state, screen_options, (edit draft, edit provider) => with ui.View = edit provider {
-      draft.respond(support)
-    })
+  (other, received) = terminal.full_screen(time_to_stop, screen => with ScreenIo = screen.io() {
+    (_, signal) = tasks.race(
+      () => ui.run(edit state, screen_options, (edit draft, edit provider) => {
+        with ui.View = edit provider { draft.respond(support) }
+      }),
+      () => signals.next(),
+    )
+
+    signal
   })
 
   // If a signal stopped the program, it exits by that signal once main has returned.
-  if received is some(signal) { Signals.exit_with_signal(signal) }
+  if (received else other) is some(signal) { Signals.exit_with_signal(signal) }
 }
 
 // Keeps the edits in a rescue copy, unless the user gave them up. They're also printed, as lines of
@@ -192,8 +218,8 @@ fn main() -> u8 {
   claim open.calls.size <= 1
 
   // However the screen closes, it goes on to deal with the edits that weren't saved.
-  claim after run_on_screen(_) returned _ { State.leave_unsaved called }
-  claim after run_on_screen(_) failed _ { State.leave_unsaved called }
+  claim after run_on_screen(_, _) returned _ { State.leave_unsaved called }
+  claim after run_on_screen(_, _) failed _ { State.leave_unsaved called }
 
   options = cli.read<Options>("palette") catch e { return cli.report(e) }
   name: Setting = if options.file is some(file) { file.setting() } else { "palette.txt" }
@@ -205,11 +231,14 @@ fn main() -> u8 {
     }
   }
 
-  run_on_screen(edit state) catch e {
-    state.leave_unsaved()
-    return io.report(1, "palette: can't use the terminal: {e}")
-  }
+  // The signals are held until the edits are safe, in case one comes again.
+  sockets.receive_signals(other_signals(), signals => {
+    run_on_screen(edit state, signals) catch e {
+      state.leave_unsaved()
+      return io.report(1, "palette: can't use the terminal: {e}")
+    }
 
-  state.leave_unsaved()
-  state.exit_code else interrupted_code
+    state.leave_unsaved()
+    state.exit_code else interrupted_code
+  })
 }

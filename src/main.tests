@@ -191,6 +191,11 @@ test "every signal that can be caught, and would end the editor, leaves a rescue
   }
 }
 
+test "the editor runs on a system that lacks one of those signals" {
+  Signals.open_queue.answer_next(none)
+  expect run_with("lwq") == 0
+}
+
 test "there's no rescue copy of edits that were given up, saved or undone" {
   io.save("dusk.txt", starter_with())
   Signals.after(2s, :hup)
