@@ -290,6 +290,12 @@ test "a file that can't be read isn't taken for a new one" {
   expect main() == 1 and Log.lines.any(line => line.contains("dusk.txt"))
 }
 
+test "a mistyped folder is refused before the screen opens" {
+  Env.arguments = ["thems/dusk.txt"]
+  expect run_with("q") == 1 and Stdout.out.is_empty() and io.list_names(".").is_empty()
+  expect Log.lines == [`palette: "thems": no such file or folder`]
+}
+
 test "it says so if there's no terminal" {
   Terminal.attached = false
   expect main() == 1 and Log.lines.any(line => line.contains("can't use the terminal"))
