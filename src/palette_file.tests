@@ -1,3 +1,4 @@
+import file_details
 import sim
 import system { FakeDisk }
 import tasks
@@ -27,6 +28,45 @@ test "each save opens again as the same colors" (first: Palette, second: Palette
     file.save(palette, overwrites: false)
     expect on_disk() == palette
   }
+}
+
+// Makes a folder, a file, and links that lead to what's there and to what isn't.
+fn make_places() {
+  io.make_folders("themes/dark")
+  io.save("plain", original)
+  file_details.make_symlink("themes", "to_themes")
+  file_details.make_symlink("thems", "to_thems")
+  file_details.make_symlink("dark/dusk", "themes/good_link")
+  file_details.make_symlink("drak/dusk", "themes/bad_link")
+  file_details.make_symlink("themes/bad_link", "bad_link")
+}
+
+test "a new file opens just if it could be saved there, and opening it makes nothing" {
+  set_time_limit(120s)
+  make_places()
+  folder: Path = each(
+    ".",
+    "themes",
+    "thems",
+    "themes/dark",
+    "themes/drak",
+    "thems/dark",
+    "themes/..",
+    "thems/..",
+    "plain",
+    "to_themes",
+    "to_thems",
+  )
+
+  name: system.Setting = each("dusk", "good_link", "bad_link", "dusk/", ".", "..")
+  path: Path = "{folder}/{name}"
+  changes = Fs.changes_tried
+  var opens = true, saves = true
+  _ = PaletteFile.open(path) catch io.Error(_) { opens = false }
+  expect Fs.changes_tried == changes
+
+  io.save(path, original) catch _ { saves = false }
+  expect opens == saves
 }
 
 test "a file that has appeared since it was opened isn't overwritten unasked" {
