@@ -1,4 +1,5 @@
 // These tests run the real main on a fake terminal. Time is simulated, so waiting takes no time.
+import file_details
 import sockets { FakeSignals }
 import system { FakeDisk, FakeEnv, FakeLog, FakeStdin, FakeStdout }
 import tasks
@@ -294,6 +295,12 @@ test "a mistyped folder is refused before the screen opens" {
   Env.arguments = ["thems/dusk.txt"]
   expect run_with("q") == 1 and Stdout.out.is_empty() and io.list_names(".").is_empty()
   expect Log.lines == [`palette: "thems": no such file or folder`]
+}
+
+test "so is a link into a missing folder, and the error says where it leads" {
+  file_details.make_symlink("thems/dusk.txt", "dusk.txt")
+  expect run_with("q") == 1
+  expect Log.lines.last() == `palette: "dusk.txt -> thems/dusk.txt": no such file or folder`
 }
 
 test "it says so if there's no terminal" {

@@ -1,4 +1,5 @@
 // The file that's being edited.
+import file_details
 import io
 import ./document { Document }
 import ./palette { Palette }
@@ -19,10 +20,25 @@ const wait_for_turn = 3s
 
 pub fn PaletteFile.open(path: Path) -> PaletteFile {
   text = io.read_text(path) catch io.Error { reason: :missing, .. } {
+    check_folder(path)
     return PaletteFile { path, text: none, document: Document.parse("") }
   }
 
   PaletteFile { path, text, document: Document.parse(text) }
+}
+
+// Fails if a new file at `path` would have no folder to go in.
+fn check_folder(path: Path) {
+  // A save follows a link, so it's the folder at the other end that counts.
+  target = file_details.resolve_link(path) catch io.Error { reason: :denied, .. } {
+    // That's what a link into a missing folder gives, and it wouldn't tell the user what to mend.
+    leads_to = file_details.link_target(path).utf8_lossy()
+    fail io.Error { path: "{path} -> {leads_to}", reason: :missing }
+  }
+
+  names_a_folder = target.name() is none or target.display().ends_with("/")
+  folder = if names_a_folder { target } else { target.parent() else "." }
+  if io.stat(folder) is none { fail io.error(folder, :missing) }
 }
 
 // Replaces the file in one step. Unless `overwrites` is set, it fails if that would lose what
