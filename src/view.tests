@@ -126,6 +126,22 @@ test "a pair stays side by side while it's mended, and then n goes on from where
   expect screen_after(mend + "n").contains("(2 of ") and screen_after(mend + "p").contains("(1 of ")
 }
 
+test "with no warning selected, x keeps a color beside the background while either is tuned" {
+  for (typed, chosen, pair) in [
+    ("xl", "background #17191e", "background | red"),
+    ("xlx", "red #e0605a", "background | red"),
+    ("xlxu", "background #1b1e24", "background | red"),
+    ("xlxu{right}", "black #2e333d", "background | black"),
+    ("xlxu{right}\x1b[D", "background #1b1e24", "background | foreground"),
+  ] {
+    expect screen_after(typed).contains(chosen) and screen_after(typed).contains(pair)
+  }
+
+  expect screen_after("xl")
+    .lines()
+    .any(line => line.contains("typical") and line.contains("5.01:1"))
+}
+
 test "edits are marked until they're undone, and quitting with them asks first" {
   expect screen_after("l").contains("(edited) dusk.txt")
     and not screen_after("lu").contains("edited")
