@@ -115,6 +115,19 @@ pub fn App.apply(edit self, action: Action) -> Request? {
     }
   }
 
+  // The pair that's side by side stays until the user turns to something else.
+  claim @compared() == (old self).compared() or match action {
+    :move(_) => @selection is none
+    :next_warning | :previous_warning => @selection is not none
+    :deselect => (old @selection) is not none
+    :undo | :redo => @selection is none and not (old self).compared().has(@chosen)
+    else => false
+  }
+
+  claim if action is :switch_sides and (old @dialog) is none {
+    @chosen != old @chosen and @compared().has(@chosen)
+  }
+
   claim if action is :save and (old @dialog) is none { result is some(:save(_)) }
 
   // A save is of the real colors, and overwrites someone else's changes only after a yes.
