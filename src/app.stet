@@ -20,9 +20,12 @@ pub type App {
   // Only the drawing of colors depends on this.
   pub readonly preview: Vision = :typical,
   selection: Selection? = none,
+  // The pair that x was pressed on, with no warning selected.
+  kept_pair: Pair? = none,
   // What there is to say about the last action.
   pub readonly message: Text = "",
 }
+  claim if @kept_pair is some(pair) { @selection is none and pair.has(@chosen) }
   // Only an action touches the colors or their history, so undo reaches back past a save.
   claim every pub method except [apply] { @draft == old @draft }
   // Nothing but a finished save makes edits count as saved.
@@ -97,10 +100,11 @@ pub fn App.selected_row(self, ranked: [Warning]) -> Size? {
   ranked.find_where(warning => warning.pair == pair)
 }
 
-// Returns the pair to show side by side. With no warning selected, it's the chosen color and the
-// background.
+// Returns the pair to show side by side. Unless one is selected or kept, it's the chosen color and
+// the background.
 pub fn App.compared(self) -> Pair {
   if @selection is some(selection) { return selection.pair }
+  if @kept_pair is some(pair) { return pair }
   Pair { first: :background, second: if @chosen is :background { :foreground } else { @chosen } }
 }
 
@@ -120,12 +124,25 @@ pub fn App.apply(edit self, action: Action) -> Request? {
     :move(_) => @selection is none
     :next_warning | :previous_warning => @selection is not none
     :deselect => (old @selection) is not none
-    :undo | :redo => @selection is none and not (old self).compared().has(@chosen)
+    :undo | :redo => @selection is none and @chosen != old @chosen
     else => false
   }
 
   claim if action is :switch_sides and (old @dialog) is none {
-    @chosen != old @chosen and @compared().has(@chosen)
+    @chosen != old @chosen
+      and @compared().has(@chosen)
+      and (@selection is not none or @kept_pair == @compared())
+  }
+
+  // Once x has kept a pair, it takes an arrow, a warning or a third color to end that.
+  claim if (old @kept_pair) is some(pair) {
+    if (action is :move(_) and (old @dialog) is none)
+        or @selection is not none
+        or not pair.has(@chosen) {
+      @kept_pair is none
+    } else {
+      @kept_pair == pair and @compared() == pair
+    }
   }
 
   claim if action is :save and (old @dialog) is none { result is some(:save(_)) }
@@ -167,7 +184,10 @@ pub fn App.apply(edit self, action: Action) -> Request? {
   if asked is some(dialog) { return @answer(dialog, action) }
 
   match action {
-    :move(direction) => @chosen = @chosen.neighbor(direction)
+    :move(direction) => {
+      @chosen = @chosen.neighbor(direction)
+      @kept_pair = none
+    }
     :raise(channel) => @nudge(channel, @step(channel))
     :lower(channel) => @nudge(channel, -@step(channel))
     :toggle_fine_steps => @has_fine_steps = not @has_fine_steps
@@ -177,16 +197,8 @@ pub fn App.apply(edit self, action: Action) -> Request? {
     :previous_warning => @select_warning(-1)
     :switch_sides => @switch_sides()
     :deselect => @selection = none
-    :undo => if @draft.undo() is some(slot) {
-      @chosen = slot
-    } else {
-      @message = "Nothing to undo."
-    }
-    :redo => if @draft.redo() is some(slot) {
-      @chosen = slot
-    } else {
-      @message = "Nothing to redo."
-    }
+    :undo => if @draft.undo() is some(slot) { @choose(slot) } else { @message = "Nothing to undo." }
+    :redo => if @draft.redo() is some(slot) { @choose(slot) } else { @message = "Nothing to redo." }
     :save => return :save(Save { palette: @palette() })
     :quit => if @unsaved().is_empty() { return :quit } else { @dialog = :quit }
     :interrupt => @dialog = :quit
@@ -232,6 +244,11 @@ pub fn App.mark_failed(edit self, message: Str) {
   @message = message
 }
 
+fn App.choose(edit self, slot: Slot) {
+  if @kept_pair is some(pair) and not pair.has(slot) { @kept_pair = none }
+  @chosen = slot
+}
+
 fn App.nudge(edit self, channel: Channel, step: Int) {
   if not @draft.nudge(@chosen, channel, step) {
     @message = "The {channel.name} can't go any {if step > 0 { "higher" } else { "lower" }}."
@@ -257,6 +274,7 @@ fn App.select_warning(edit self, step: Int) {
   row = target.floor_mod(ranked.size)
   warning = ranked[row]
   pair = warning.pair
+  @kept_pair = none
   @selection = Selection { pair, row }
   if pair.first is :background {
     @chosen = pair.second
@@ -276,6 +294,7 @@ fn App.select_warning(edit self, step: Int) {
 
 fn App.switch_sides(edit self) {
   pair = @compared()
+  if @selection is none { @kept_pair = pair }
   @chosen = if @chosen == pair.first { pair.second } else { pair.first }
 }
 

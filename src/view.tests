@@ -142,6 +142,25 @@ test "with no warning selected, x keeps a color beside the background while eith
     .any(line => line.contains("typical") and line.contains("5.01:1"))
 }
 
+test "that pair stays until an arrow, a warning, or an undo or redo of a third color" {
+  (typed, pair) = each(
+    ("xvf?z\x1b", "background | red"),
+    ("xlxuxr", "background | red"),
+    ("x{down}{down}", "background | foreground"),
+    ("xnn", "red | green"),
+    ("xnnx\x1b", "background | green"),
+    ("l{right}xu", "background | red"),
+    ("lu{right}xr", "background | red"),
+    ("xl{right}l{right}xuu", "background | foreground"),
+  )
+
+  expect screen_after(typed).contains(pair)
+}
+
+test "without x, an undo that chooses the background shows the foreground beside it" {
+  expect screen_after("\x1b[D\x1b[Dl{right}{right}u").contains("background | foreground")
+}
+
 test "edits are marked until they're undone, and quitting with them asks first" {
   expect screen_after("l").contains("(edited) dusk.txt")
     and not screen_after("lu").contains("edited")
