@@ -256,6 +256,27 @@ test "a file that something else has changed is overwritten only after y" {
   expect if overwrites { saved().contains("#f50000") } else { saved() == "# Theirs\n" }
 }
 
+test "overwriting quits if the save was asked for on the way out, and not after a plain w" {
+  io.save("dusk.txt", starter_with())
+  quits = each(true, false)
+  Signals.after(2s, :term)
+  (code, _) = tasks.all(
+    () => run_with(if quits { "lqwy" } else { "lwy" }),
+    () => {
+      _ = tasks.sleep(500ms)
+      io.append_lines("dusk.txt", "# Theirs\n")
+    },
+  )
+
+  expect if quits {
+    code == 0 and Signals.exit_signal is none
+  } else {
+    Signals.exit_signal == :term
+  }
+
+  expect saved() == starter_with("#de5851") and not Stdout.out.contains("weren't saved")
+}
+
 // Acts as another editor that takes this long over a save, which changes nothing.
 fn stall_a_save(delay: Duration) {
   io.update("dusk.txt", current => {
