@@ -5,7 +5,6 @@ import sockets { FakeSignals }
 import system { FakeDisk, FakeEnv, FakeLog, FakeStdin, FakeStdout }
 import tasks
 import unix { FakeTerminal, SignalKind }
-import ./app { Dialog }
 import ./document { Document }
 import ./draft { Draft }
 import ./main as program
@@ -52,6 +51,8 @@ fn file_text(revision: Int, colors: Palette) -> Text {
     + Slot.all.map(slot => "{slot.name} = {colors.get(slot).hex()}\n").join("")
 }
 
+type Question = quit | overwrite | overwrite_and_quit
+
 // The draft has its own proofs, so the model uses it for the colors.
 type Model {
   draft: Draft = Draft.new(Palette.starter()),
@@ -63,7 +64,7 @@ type Model {
   revisions: Int = 0,
   is_changed_elsewhere: Bool = false,
   is_disk_full: Bool = false,
-  question: Dialog? = none,
+  question: Question? = none,
   exit_code: u8? = none,
 }
 
@@ -79,9 +80,10 @@ fn Model.follow(edit self, step: Step) {
     :ctrl_c if not has_edits or @question == :quit => @exit_code = 130
     else => match (@question.take(), step) {
       (some(:quit), :yes) => @exit_code = 0
-      (some(:quit), :save | :ctrl_s) => if @save_or_ask() { @exit_code = 0 }
+      (some(:quit), :save | :ctrl_s) => if @save_or_ask(:overwrite_and_quit) { @exit_code = 0 }
+      (some(:overwrite_and_quit), :yes) => if @write() { @exit_code = 0 }
       (some(:overwrite), :yes) => _ = @write()
-      (none, :save | :ctrl_s) => _ = @save_or_ask()
+      (none, :save | :ctrl_s) => _ = @save_or_ask(:overwrite)
       (none, :quit | :ctrl_c) => if has_edits { @question = :quit } else { @exit_code = 0 }
       (none, :darken) => _ = @draft.nudge(@chosen, :lightness, -200)
       (none, :left) => @chosen = @chosen.neighbor(:left)
@@ -93,9 +95,9 @@ fn Model.follow(edit self, step: Step) {
 }
 
 // Returns whether the colors were saved.
-fn Model.save_or_ask(edit self) -> Bool {
+fn Model.save_or_ask(edit self, question: Question) -> Bool {
   if not @is_changed_elsewhere { return @write() }
-  @question = :overwrite
+  @question = question
   false
 }
 
@@ -213,9 +215,25 @@ test "edits to several colors are all printed, the background's too" {
   check_session([:darken, :left, :darken, :left, :darken, :quit, :yes])
 }
 
-test "saving on the way out doesn't overwrite someone else's changes unasked, or quit" {
+test "saving on the way out overwrites someone else's changes, and quits, only after a yes" {
   answer = each(Step.all)
   check_session([:darken, :edit_elsewhere, :quit, :save, answer, :quit, :enter])
+}
+
+test "a save on the way out that fails or is called off doesn't make a later one quit" {
+  answer = each(Step.yes, Step.enter)
+  check_session([
+    :darken,
+    :edit_elsewhere,
+    :fill_or_clear_disk,
+    :quit,
+    :save,
+    answer,
+    :fill_or_clear_disk,
+    :save,
+    :yes,
+    :darken,
+  ])
 }
 
 test "every answer to every question, whatever stands in the way of a save" {
