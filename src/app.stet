@@ -58,7 +58,7 @@ pub type Action =
   // A key that has no job, apart from closing a dialog.
   | other
 
-pub type Dialog = help | quit | overwrite
+pub type Dialog = help | quit | overwrite(then_quits: Bool)
 
 // What the app asks of the world outside it.
 pub type Request = save(Save) | quit | interrupt
@@ -145,12 +145,14 @@ pub fn App.apply(edit self, action: Action) -> Request? {
     }
   }
 
-  claim if action is :save and (old @dialog) is none { result is some(:save(_)) }
+  claim if action is :save and (old @dialog) is none {
+    result is some(:save(save)) and not save.then_quits
+  }
 
   // A save is of the real colors, and overwrites someone else's changes only after a yes.
   claim if result is some(:save(save)) {
     save.palette == old @draft.palette
-      and (not save.overwrites or (old @dialog == :overwrite and action is :confirm))
+      and (not save.overwrites or ((old @dialog) is some(:overwrite(_)) and action is :confirm))
   }
 
   // It quits only if everything is saved, or after a yes.
@@ -169,7 +171,8 @@ pub fn App.apply(edit self, action: Action) -> Request? {
   claim match (old @dialog, action) {
     (some(:quit), :confirm) => result is some(:quit)
     (some(:quit), :save) => result is some(:save(save)) and save.then_quits
-    (some(:overwrite), :confirm) => result is some(:save(save)) and save.overwrites
+    (some(:overwrite(then_quits)), :confirm) =>
+      result is some(:save(save)) and save.overwrites and save.then_quits == then_quits
     else => true
   }
 
@@ -213,7 +216,8 @@ fn App.answer(self, dialog: Dialog, action: Action) -> Request? {
   match (dialog, action) {
     (:quit, :confirm) => :quit
     (:quit, :save) => :save(Save { palette: @palette(), then_quits: true })
-    (:overwrite, :confirm) => :save(Save { palette: @palette(), overwrites: true })
+    (:overwrite(then_quits), :confirm) =>
+      :save(Save { palette: @palette(), overwrites: true, then_quits })
     else => none
   }
 }
@@ -226,10 +230,10 @@ pub fn App.mark_saved(edit self, palette: Palette) {
   @message = "Saved."
 }
 
-pub fn App.ask_to_overwrite(edit self) {
-  claim @dialog == :overwrite
+pub fn App.ask_to_overwrite(edit self, then_quits: Bool) {
+  claim @dialog == :overwrite(then_quits)
 
-  @dialog = :overwrite
+  @dialog = :overwrite(then_quits)
 }
 
 pub fn App.mark_failed(edit self, message: Str) {

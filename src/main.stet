@@ -98,6 +98,15 @@ fn State.carry_out(edit self, request: Request) {
       or (request is :save(save) and save.then_quits and PaletteFile.save returned _)
   }
 
+  // A save on the way out quits once it succeeds, even if it has to ask first.
+  claim if request is :save(save) and save.then_quits {
+    after PaletteFile.save(_, _, _) returned _ { ui.quit called }
+  }
+
+  claim before App.ask_to_overwrite(_, then_quits) {
+    request is :save(save) and then_quits == save.then_quits
+  }
+
   // A save that fails is never passed over in silence.
   claim after PaletteFile.save(_, _, _) failed _ {
     App.ask_to_overwrite called or App.mark_failed called
@@ -111,7 +120,7 @@ fn State.carry_out(edit self, request: Request) {
   :save(save) = request else return @end(if request is :quit { 0 } else { interrupted_code })
   @file.save(save.palette, save.overwrites) catch e {
     return match e {
-      palette_file.ChangedElsewhere(_) => @app.ask_to_overwrite()
+      palette_file.ChangedElsewhere(_) => @app.ask_to_overwrite(save.then_quits)
       io.Error(error) => @app.mark_failed("Not saved: {error.reason}")
     }
   }

@@ -12,7 +12,7 @@ pub fn show(app: App, dialog: Dialog) {
       "w  save and quit",
       "y  quit without saving",
     ])
-    :overwrite => question("Not saved", [
+    :overwrite(_) => question("Not saved", [
       "Something else has changed the file.",
       "",
       "y  overwrite its changes",
