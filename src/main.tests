@@ -222,6 +222,22 @@ test "a save that fails may have changed the file, so undoing its edits leaves t
   expect Stdout.out.ends_with("# These edits weren't saved:\nred = #ff0000\n")
 }
 
+test "after a failed save, the header says (edited) even once the edits are undone" {
+  io.save("dusk.txt", starter_with())
+  Fs.free_bytes = 0
+  Stdin.after(3s, "qy")
+  screen = screen_at(2s, "lwu")
+  expect screen.contains("red #e0605a") and screen.starts_with(" (edited) dusk.txt")
+}
+
+test "the header stops saying so once a save succeeds" {
+  io.save("dusk.txt", starter_with())
+  Fs.failing_changes = [0]
+  Stdin.after(3s, "qy")
+  screen = screen_at(2s, "lwuw")
+  expect screen.contains("Saved.") and screen.starts_with(" dusk.txt")
+}
+
 test "once the disk has recovered from a failed save, the next one doesn't blame anyone else" {
   io.save("dusk.txt", dusk)
   Fs.syncs_before_failure = 1
