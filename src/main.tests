@@ -316,6 +316,25 @@ test "a save gives up if another editor is stuck in the middle of its own" {
   expect code == 0 and saved() == dusk
 }
 
+// Returns the screen this long after l and w, while another editor's save goes on for `busy`.
+fn screen_while_waiting(time: Duration, busy: Duration) -> Text {
+  io.save("dusk.txt", dusk)
+  Stdin.after(10s, "qy")
+  (screen, _) = tasks.all(() => screen_at(1s + time, "lw"), () => stall_a_save(1s + busy))
+  screen
+}
+
+test "a save that's kept waiting says that it has failed within 4 seconds" {
+  expect screen_while_waiting(4s, busy: 1h).contains("Not saved")
+}
+
+test "a save waits up to 3 seconds for another editor's, and no longer" {
+  (busy, is_saved) = each((2900ms, true), (3100ms, false))
+  screen = screen_while_waiting(4s, busy)
+  expect screen.contains(if is_saved { "Saved." } else { "Not saved" })
+  expect saved().contains("#f50000") == is_saved
+}
+
 test "a damaged file is refused and left alone" {
   io.save("dusk.txt", "# Dusk\nred = #ff00\n")
   expect main() == 1 and saved() == "# Dusk\nred = #ff00\n"
