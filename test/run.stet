@@ -72,9 +72,35 @@ fn edit_and_close() {
   }
 }
 
+// A dead connection takes no output for a long while, and only then closes.
+fn edit_stall_and_stop() {
+  child = start()
+  terminal = Exec.stream(child, :input) else panic("it has no terminal")
+  var screen = tui.Pane.new(80, 24, 0)
+  wait_for(terminal, edit screen, "red #e0605a")
+  terminal.add("l".bytes)
+  wait_for(terminal, edit screen, "red #de5851")
+
+  // Each preview redraws the colors, until the terminal's buffer is full.
+  for _ in 0..200 {
+    terminal.add("v".bytes)
+    _ = tasks.sleep(10ms)
+  }
+
+  _ = Exec.signal(child, :term, group: false)
+  _ = tasks.sleep(7s)
+  Net.close(terminal)
+
+  _ = exec.wait_for_end(child)
+  if not io.read_text("themes/dusk.txt.unsaved2").contains("\nred = #de5851\n") {
+    panic("the second rescue copy lacks the edit")
+  }
+}
+
 fn main() {
   io.make_folders("themes")
   io.save("themes/dusk.txt", "{comments}green = #00ff00  # success\n")
   edit_and_save()
   edit_and_close()
+  edit_stall_and_stop()
 }
