@@ -40,8 +40,9 @@ claim never uses ui.quit except [State.carry_out]
 claim never uses App.new except [open]
 claim never uses PaletteFile.open except [open]
 
-// How long the program has to finish after a signal such as SIGTERM.
-const time_to_stop = 5s
+// How long the program has to finish after a signal such as SIGTERM. Putting the screen back waits
+// for a terminal that has stalled, so any limit could end the program before its edits are rescued.
+const time_to_stop = forever
 
 // The mouse is left to the terminal, so that a color's code can be selected and copied.
 const screen_options = ui.Options { uses_mouse: false, uses_alt: false }
