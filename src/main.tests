@@ -204,6 +204,31 @@ test "there's no rescue copy of edits that were given up, saved or undone" {
   expect io.list_names(".") == ["dusk.txt"]
 }
 
+// Darkens red and saves it, lets something else replace or remove the file, and closes the
+// terminal.
+fn close_after_change_elsewhere(text: Text?) {
+  io.save("dusk.txt", starter_with())
+  Signals.after(3s, :hup)
+  _ = tasks.all(
+    () => run_with("lw"),
+    () => {
+      _ = tasks.sleep(2s)
+      if text is some(theirs) { io.save("dusk.txt", theirs) } else { io.remove("dusk.txt") }
+    },
+  )
+}
+
+test "edits that were saved are rescued if the file has lost them since" {
+  close_after_change_elsewhere(each(some(starter_with()), some("not a palette"), none))
+  expect io.read_text("dusk.txt.unsaved") == starter_with("#de5851")
+  expect Stdout.out.ends_with("# These edits weren't saved:\nred = #de5851\n")
+}
+
+test "there's no rescue copy if something else has changed the file, but kept the edits" {
+  close_after_change_elsewhere("# Theirs\nred = #DE5851\nblue = #0000ff\n")
+  expect io.list_names(".") == ["dusk.txt"]
+}
+
 test "a save that fails says why, and doesn't quit" {
   io.save("dusk.txt", dusk)
   Fs.free_bytes = 0
