@@ -31,6 +31,7 @@ table Step           | keys: Str {
   ctrl_s             | "\x13"
   ctrl_c             | "\x03"
   edit_elsewhere     | ""
+  revert_elsewhere   | ""
   fill_or_clear_disk | ""
 }
 
@@ -71,9 +72,10 @@ type Model {
 fn Model.follow(edit self, step: Step) {
   has_edits = not @edited().is_empty()
   match step {
-    :edit_elsewhere => {
+    :edit_elsewhere | :revert_elsewhere => {
       @revisions += 1
-      @file = file_text(@revisions, @saved)
+      @file =
+        file_text(@revisions, if step is :edit_elsewhere { @saved } else { Palette.starter() })
       @is_changed_elsewhere = true
     }
     :fill_or_clear_disk => @is_disk_full = not @is_disk_full
@@ -118,8 +120,16 @@ fn Model.edited(self) -> List<Slot> {
   Slot.all.filter(slot => versions.any(version => version.get(slot) != @saved.get(slot)))
 }
 
+// Returns the colors that are printed at the end. If the editor is cut short with everything saved,
+// they're those that the file no longer has.
+fn Model.left_over(self) -> List<Slot> {
+  if @exit_code is not none or not @edited().is_empty() { return @edited() }
+  in_file = Document.parse(@file).palette()
+  Slot.all.filter(slot => in_file.get(slot) != @draft.palette.get(slot))
+}
+
 fn Model.unsaved_report(self) -> Text {
-  edited = @edited()
+  edited = @left_over()
   if edited.is_empty() { return "" }
   "# These edits weren't saved:\n"
     + edited.map(slot => "{slot.name} = {@draft.palette.get(slot).hex()}\n").join("")
@@ -128,7 +138,7 @@ fn Model.unsaved_report(self) -> Text {
 // Returns all that the folder should hold at the end.
 fn Model.files(self) -> Map<Text, Text> {
   var files: Map<Text, Text> = Map.of_pairs([("dusk.txt", @file)])
-  if @exit_code is none and not @edited().is_empty() and not @is_disk_full {
+  if @exit_code is none and not @left_over().is_empty() and not @is_disk_full {
     files["dusk.txt.unsaved"] = file_text(0, @draft.palette)
   }
 
@@ -143,7 +153,7 @@ fn play(steps: [Step]) -> Model {
     if model.exit_code is not none { return model }
     model.follow(step)
     match step {
-      :edit_elsewhere => Fs.files["dusk.txt"] = copy model.file.bytes
+      :edit_elsewhere | :revert_elsewhere => Fs.files["dusk.txt"] = copy model.file.bytes
       :fill_or_clear_disk => Fs.free_bytes = if model.is_disk_full { 0 } else { 1_000_000 }
       else => {}
     }
@@ -209,6 +219,11 @@ test "each edit ends up in the file, or is rescued and printed, and the file cha
 test "however the editor is cut short, even at a question, the edits are rescued" {
   set_time_limit(120s)
   check_session([:darken, :edit_elsewhere, each(Step.all)], each(Cut.all))
+}
+
+test "saved edits that something else has undone are rescued, unless the user quits" {
+  set_time_limit(120s)
+  check_session([:darken, :save, :revert_elsewhere, each(Step.all)], each(Cut.all))
 }
 
 test "edits to several colors are all printed, the background's too" {
