@@ -26,7 +26,14 @@ Options is cli.Cli { file as "FILE" }
 
 // The limits in package.stet can't name what's beside a file, so it's this claim, with those on the
 // two functions that write, that keeps the program to the palette and its copies.
-claim never uses files except [PaletteFile.open, PaletteFile.save, Copies.latest, Copies.add]
+claim never uses files except [
+  PaletteFile.open,
+  PaletteFile.save,
+  PaletteFile.lacks,
+  Copies.latest,
+  Copies.add,
+]
+
 claim never uses Copies.add except [State.leave_unsaved]
 
 // So the claims on `carry_out` cover every save, and every exit that the user asks for.
@@ -193,7 +200,10 @@ fn run_on_screen(edit state: State, signals: sockets.SignalQueue) {
 // Keeps the edits in a rescue copy, unless the user gave them up. They're also printed, as lines of
 // a palette file, so that they can be pasted back.
 fn State.leave_unsaved(self) {
-  claim Copies.add called == (@exit_code is none and not @app.unsaved().is_empty())
+  claim Copies.add called
+    == (@exit_code is none
+      and (not @app.unsaved().is_empty()
+        or any PaletteFile.lacks(_, _) returned lost { not lost.is_empty() }))
 
   // The copy has what a save would have written.
   claim before Copies.add(_, text) { text == @file.document.text_with(@app.draft.palette) }
@@ -201,7 +211,10 @@ fn State.leave_unsaved(self) {
   // Printing on a terminal that has gone may never finish, so the copy comes first.
   claim before Copies.add(_, _) { Console.print never called }
 
-  unsaved = @app.unsaved()
+  var unsaved = @app.unsaved()
+
+  // Something else may have overwritten what was saved, and then only the screen had it.
+  if unsaved.is_empty() and @exit_code is none { unsaved = @file.lacks(@app.palette()) }
   if unsaved.is_empty() { return }
 
   note = if @exit_code is none {

@@ -2,7 +2,7 @@
 import file_details
 import io
 import ./document { Document }
-import ./palette { Palette }
+import ./palette { Palette, Slot }
 
 pub type PaletteFile {
   path: Path,
@@ -83,6 +83,21 @@ pub fn PaletteFile.save(edit self, palette: Palette, overwrites: Bool) {
 
   @text = text
   @attempts.clear()
+}
+
+// Returns the colors of `palette` that have been edited since the file was opened, and that the
+// file doesn't have now. A file that can't be opened has none of them.
+pub fn PaletteFile.lacks(self, palette: Palette) -> List<Slot> {
+  claim never uses files except [files.read]
+
+  opened = @document.palette()
+  edited = Slot.all.filter(slot => palette.get(slot) != opened.get(slot))
+
+  // Reading a named pipe again would wait for a writer.
+  if edited.is_empty() { return [] }
+
+  current = Document.parse(io.read_text(@path)).palette() catch _ { return edited }
+  edited.filter(slot => palette.get(slot) != current.get(slot))
 }
 
 fn PaletteFile.is_own(self, bytes: [u8]) -> Bool {
