@@ -25,7 +25,7 @@ data Options {
 Options is cli.Cli { file as "FILE" }
 
 // The limits in package.stet can't name what's beside a file, so it's this claim, with those on the
-// two functions that write, that keeps the program to the palette and its copies.
+// functions that it lists, that keeps the program to the palette and its copies.
 claim never uses files except [
   PaletteFile.open,
   PaletteFile.save,
@@ -122,7 +122,7 @@ fn State.carry_out(edit self, request: Request) {
 
   claim after PaletteFile.save(_, _, _) failed io.Error(_) { App.mark_failed called }
   claim if request is :quit | :interrupt { ui.quit called }
-  claim @exit_code == old @exit_code or ui.quit called
+  claim if ui.quit called { @exit_code is not none } else { @exit_code == old @exit_code }
   claim @app.draft == old @app.draft
 
   :save(save) = request else return @end(if request is :quit { 0 } else { interrupted_code })

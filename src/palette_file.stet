@@ -19,6 +19,8 @@ pub data ChangedElsewhere {}
 const wait_for_turn = 3s
 
 pub fn PaletteFile.open(path: Path) -> PaletteFile {
+  claim never uses files except [files.read]
+
   text = io.read_text(path) catch io.Error { reason: :missing, .. } {
     check_folder(path)
     return PaletteFile { path, text: none, document: Document.parse("") }
