@@ -7,9 +7,10 @@ the most troublesome pairs under five simulations of color blindness.
     stet build -o tmp/palette
     tmp/palette dusk.txt
 
-A file that doesn't exist yet begins with a starter palette. With no name, it's palette.txt. The
-editor is best on a terminal of at least 80 by 24 with 24-bit color (`COLORTERM=truecolor`). With
-fewer colors the swatches are approximate, but the numbers still describe the real colors.
+A file that doesn't exist yet begins with a starter palette, but its folder has to exist. With no
+name, it's palette.txt. The editor is best on a terminal of at least 80 by 24 with 24-bit color
+(`COLORTERM=truecolor`). With fewer colors the swatches are approximate, but the numbers still
+describe the real colors.
 
 | Key | What it does |
 |-|-|
@@ -34,6 +35,13 @@ The other names are black, green, yellow, blue, magenta, cyan and white, each al
 A color that's left out is taken from the starter, and added when you save. Saving keeps your
 comments and layout.
 
+## If the terminal closes
+If a closed terminal or a signal ends the editor with unsaved colors, it writes a rescue copy beside
+the palette: dusk.txt.unsaved, or else the number after the highest, as in dusk.txt.unsaved2. The
+copy holds just what `w` would have written, so you can open it or rename it over the palette.
+Opening the palette names its highest-numbered copy. The editor never loads or removes one by
+itself, and writes none for edits that you give up at the quit question.
+
 ## The warnings
 - A color is **hard to read** if its WCAG 2 contrast against the background is under 4.5:1.
 - Two colors of text are **easy to confuse** if their CIEDE2000 difference (ΔE) is under 10. That
@@ -46,7 +54,7 @@ Fernandes (2009). They're approximate, the blue-blind one most of all.
 
 ## What's proved
 The proofs stop at the editor's state. In the table of keys, only y says yes, and every key but
-Ctrl-C, Ctrl-L and Ctrl-Z has an action. The rest of the way from a key to its action, and what's
+Ctrl-L and Ctrl-Z has an action. The rest of the way from a key to its action, and what's
 drawn, are only tested.
 
 - **Warnings.** The list that the screen is given has every pair that scores under its threshold for
@@ -59,6 +67,8 @@ drawn, are only tested.
   one. Undo takes a nudge back exactly, and redo takes an undo back exactly. A color's hue,
   saturation and lightness never fall out of step with it. The conversion between them, and the
   sizes of the steps, are only tested.
+- **The pair on show.** With no warning selected, x keeps the pair and chooses its other color. That
+  pair stays until an arrow, a warning, or an undo or redo of a third color.
 - **Saving.** The colors that are handed to the file are the real ones. The preview makes no
   difference to them, or to what any action does to the palette. Turning them into text, and reading
   that back, are only tested. A save that's asked for is tried, and one that fails either asks to
@@ -68,7 +78,13 @@ drawn, are only tested.
   program makes in the instant before the file is replaced can still be lost.
 - **Quitting.** The quit action ends the editor only if no color is unsaved, after a yes, or after a
   save that succeeded. Otherwise it asks. Nothing but a successful write marks colors as saved.
-  Ctrl-C, signals and the printing of unsaved edits are only tested. Closing the terminal loses them.
+  A save on the way out quits once it succeeds, even if it had to ask to overwrite, and a plain save
+  never does. Ctrl-C ends the editor just if no color is unsaved, or at the quit question.
+- **Rescue copies.** If the screen closes with unsaved colors, and you didn't quit, a copy is tried,
+  with the text that a save would have written. None is tried if you quit. A copy is only written by
+  a call that refuses a name that's taken, and the only other write is a save that an action asked
+  for. That a hangup or a signal closes the screen, the copy's name, finding saved edits that the
+  file has lost, and the printing of edits are only tested.
 
 ## What's only tested
 - Contrast and ΔE match published values. All 16 million colors survive the trip through hue,
@@ -83,10 +99,15 @@ drawn, are only tested.
   the same on terminals with fewer colors.
 - What's saved opens as the same colors, and keeps the rest of the file. A failing disk or a power
   cut leaves the old file or the new one, and two editors don't overwrite each other unasked. A
-  save that failed isn't taken for someone else's change, and one that's kept waiting gives up.
+  save that failed isn't taken for someone else's change, and one that's kept waiting gives up after
+  3 seconds. A new palette opens just where it could be saved.
 - The message stays on a screen of 2 to 48 rows, and each ! on one of 40 to 87 columns.
-- In random sessions, with a disk that fills and someone else editing the file, each edit ends up in
-  the file or is printed on the way out.
+- In random sessions, with a disk that fills and someone else editing the file, each edit is saved
+  or is printed on the way out. If the session is cut short, the latest colors open from the palette
+  or a copy, unless the disk is full.
+- Each signal that can be caught, and would end the editor, leaves a copy. So does closing a real
+  terminal, and SIGTERM on one that has stalled. Editors that close together each get their own
+  copy, and a power cut leaves a whole copy or none.
 
 Arithmetic and indexes that the compiler can't prove safe are checked at run time, and so is that
 each score is in its range. The proofs don't cover a call that fails such a check.
