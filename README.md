@@ -105,7 +105,7 @@ drawn, are only tested.
 - In random sessions, with a disk that fills and someone else editing the file, each edit is saved
   or is printed on the way out. If the session is cut short, the latest colors open from the palette
   or a copy, unless the disk is full.
-- Each signal that can be caught, and would end the editor, leaves a copy. So does closing a real
+- Each signal that Stet can catch, and would end the editor, leaves a copy. So does closing a real
   terminal, and SIGTERM on one that has stalled. Editors that close together each get their own
   copy, and a power cut leaves a whole copy or none.
 
