@@ -1,9 +1,8 @@
 # Notes
 
 ## Open questions
-- **Should saved edits be rescued if something else has overwritten them?** They are, since rule 8
-  asks for it, though the header doesn't call them edited and q wouldn't ask. The price is a copy
-  that you may not want, if you changed those colors by hand or moved the file away on purpose.
+- **Should Ctrl-C only close the offers?** Any other key is meant to. With nothing unsaved, Ctrl-C
+  ends the editor, as it does at the help. With unsaved edits, it only closes the offers.
 
 ## Rules that must always hold
 1. If any simulated reader would struggle with a pair, I'm warned, whichever simulation is showing.
@@ -16,6 +15,10 @@
 8. If the terminal closes, my latest colors are in the palette or in a rescue copy, whenever its
    folder can be written.
 9. A rescue copy never replaces a file, and my palette changes only when I save.
+10. A mend that I take does just what its offer said, for every vision, and changes no other color.
+11. `M` never harms a pair, and one undo takes all of it back exactly.
+12. Looking at offers changes nothing, and neither the preview nor my terminal changes which mends I
+    get.
 
 ## Other rules
 - Total color blindness isn't simulated. It makes equally bright hues look alike, against rule 2.
@@ -29,7 +32,13 @@
 - The contrast under a swatch is always the real color's. Its ! means that some vision has trouble.
 - A coarse step is 5° of hue, 5% of saturation or 2% of lightness. A fine one is 1°, 1% or 0.5%.
 - A color keeps its hue and saturation on the way through gray, black or white, until you quit.
-- Undo has no limit, reaches back past a save, and chooses the color that it changes.
+- Undo has no limit, reaches back past a save, and chooses the color that it changes. Undoing or
+  redoing an `M` chooses none, even if it changed only one.
+- A mend's steps start from the sliders, and stop at their ends as nudges do. If several ways lead to
+  the same #rrggbb, the sliders take the one with the fewest steps.
+- An offer names the pairs that it harms in the order of the swatches.
+- An edit's price gives both counts, even if one is 0. Those counts, and `M`'s, include dimmed pairs.
+- Ctrl-L and Ctrl-Z redraw and suspend, and leave the offers or a question open.
 - A selected pair stays side by side until Esc or another warning, even once it's been mended.
 - With no warning selected, x keeps the pair on show, and switches between its colors. That lasts
   until an arrow, a warning, or an undo or redo of a third color. Otherwise the chosen color is
@@ -40,7 +49,7 @@
 - If something else has changed the file, saving asks first. Overwriting drops all of that change.
   A save that was asked for on the way out then quits, unless it fails or you go back.
 - Quitting doesn't look at the file. So it doesn't ask about colors that were saved, and then
-  overwritten by something else.
+  overwritten by something else. If the editor is cut short, those colors are rescued.
 - Saving follows a symbolic link, but other hard links keep the old colors.
 - The editor makes no folders. A palette whose folder is missing, even at the far end of a link, is
   refused before the screen opens, with an error that names the folder, and exit code 1.
