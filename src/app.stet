@@ -3,6 +3,7 @@ import ./draft { Draft }
 import ./hsl { Channel }
 import ./pair { Pair }
 import ./palette { Direction, Palette, Slot }
+import ./price { Price }
 import ./rgb { Rgb }
 import ./vision { Vision }
 import ./warnings { Warning }
@@ -24,6 +25,8 @@ pub type App {
   kept_pair: Pair? = none,
   // What there is to say about the last action.
   pub readonly message: Text = "",
+  // This is set if the last action was an edit that changed which pairs are warned.
+  pub readonly price: Price? = none,
 }
   claim if @kept_pair is some(pair) { @selection is none and pair.has(@chosen) }
   // Only an action touches the colors or their history, so undo reaches back past a save.
@@ -182,10 +185,12 @@ pub fn App.apply(edit self, action: Action) -> Request? {
   }
 
   @message.clear()
+  @price = none
   asked = @dialog.take()
   if action is :interrupt and (asked == :quit or @unsaved().is_empty()) { return :interrupt }
   if asked is some(dialog) { return @answer(dialog, action) }
 
+  before = @palette()
   match action {
     :move(direction) => {
       @chosen = @chosen.neighbor(direction)
@@ -209,6 +214,7 @@ pub fn App.apply(edit self, action: Action) -> Request? {
     :confirm | :other => {}
   }
 
+  if @palette() != before { @price = Price.between(before, @palette()) }
   none
 }
 

@@ -9,7 +9,7 @@ import ./pair { Pair }
 import ./palette { Palette, Slot }
 import ./panels/paint
 import ./rgb { Rgb }
-import ./screens { cells, colorful_palette, down, frame_after, locate, right }
+import ./screens { cells, colorful_palette, down, frame_after, locate, message_after, right }
 import ./vision { Vision }
 
 // Has a score for each vision, in order.
@@ -201,6 +201,34 @@ test "at any width, just the colors and the visions that have trouble are marked
   (border, top) = locate(frame, "│typical")
   for at, score in red.values {
     expect words_from(frame, border + 1, top + at).ends_with("!") == red.fails_at(score)
+  }
+}
+
+test "an edit's price counts both ways, and names the new warnings in order, as far as they fit" (
+  seed: u32,
+  slot: Slot,
+  extra_columns: u8,
+) {
+  set_time_limit(120s)
+  start = colorful_palette(seed)
+  before = plain_ranking(start).map(scores => scores.names())
+  after = plain_ranking(with_hue_raised(start, slot)).map(scores => scores.names())
+  columns = 40 + extra_columns % 48
+  for (keys, earlier, later) in [("H", before, after), ("Hu", after, before)] {
+    cleared = earlier.count(name => not later.has(name))
+    raised = later.filter(name => not earlier.has(name))
+    counts = "{cleared.with_noun("warning", "warnings")} cleared, {raised.size} new"
+    message = message_after(keys_to(slot) + keys, columns, start)
+    if raised.is_empty() {
+      expect message == if cleared == 0 { "" } else { "{counts}." }
+      continue
+    }
+
+    wordings = List.filled_by(raised.size + 1, named => {
+      "{counts}: " + (raised[..named] + ["…"]).first_items(raised.size).join(", ")
+    })
+
+    expect wordings.last_where(wording => wording.char_count() < columns) == message
   }
 }
 

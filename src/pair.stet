@@ -23,6 +23,10 @@ pub fn Measure.text(self, score: Int) -> Text {
 
 pub fn Pair.has(self, slot: Slot) -> Bool { slot == @first or slot == @second }
 
+pub fn Pair.label(self) -> Text {
+  if @first is :background { "{@second.label} on bg" } else { "{@first.label}/{@second.label}" }
+}
+
 pub fn Pair.measure(self) -> Measure {
   if @first is :background { :contrast } else { :difference }
 }

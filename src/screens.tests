@@ -22,6 +22,10 @@ pub fn frame_after(
   })
 }
 
+pub fn message_after(typed: Str, columns: Int = 80, start: Palette = Palette.starter()) -> Text {
+  frame_after(typed, (columns, 24), start).text().lines()[22].trim()
+}
+
 // A generated Palette is mostly near black or white, which every vision sees alike.
 pub fn colorful_palette(seed: u32) -> Palette {
   var rng = random.new(seed), colorful = Palette.starter()

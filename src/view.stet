@@ -7,6 +7,7 @@ import ./keys
 import ./panels/comparison
 import ./panels/dialogs
 import ./panels/help
+import ./panels/paint
 import ./panels/ranking
 import ./panels/sample
 import ./panels/swatches
@@ -65,6 +66,16 @@ fn header(app: App) {
 // On a short screen, a message takes the place of the keys.
 fn footer(app: App, columns: Size, height: Size) {
   has_room = height > 1
-  if has_room or not app.message.is_empty() { ui.label(" {app.message}") }
-  if has_room or app.message.is_empty() { help.key_line(columns) }
+  message = message_line(app, columns - 1)
+  if has_room or not message.is_empty() { ui.label(" {message}") }
+  if has_room or message.is_empty() { help.key_line(columns) }
+}
+
+// An edit that has nothing else to say tells its price.
+fn message_line(app: App, width: Int) -> Text {
+  if not app.message.is_empty() { return app.message }
+  price = app.price else return ""
+  counts = "{price.cleared.with_noun("warning", "warnings")} cleared, {price.raised.size} new"
+  if price.raised.is_empty() { return "{counts}." }
+  paint.fit_pairs("{counts}: ", price.raised, width, _ => "…")
 }

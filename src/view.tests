@@ -3,7 +3,7 @@ import extra/tui { Frame }
 import ./palette { Palette, Slot }
 import ./panels/paint
 import ./rgb { Rgb }
-import ./screens { down, frame_after, right }
+import ./screens { down, frame_after, message_after, right }
 import ./vision { Vision }
 
 fn screen_after(typed: Str) -> Text { frame_after(typed).text() }
@@ -61,6 +61,15 @@ test "a key that can't change the color says why" {
   expect screen_after(white + "L").contains("The lightness can't go any higher.")
   expect screen_after(white + "S").contains("Black and white have no saturation")
   expect screen_after(white + "lH").contains("Gray has no hue")
+}
+
+test "a nudge, an undo or a redo tells its price, if it changes which pairs are warned" {
+  expect screen_after("L").contains("red #e26863")
+  expect message_after("L") == "0 warnings cleared, 1 new: red/br.red"
+  expect message_after("Lu") == "1 warning cleared, 0 new."
+  expect message_after("Lur") == message_after("L")
+  expect message_after("l") == "" and message_after("Lv") == ""
+  expect frame_after("L", size: (80, 15)).text().lines()[14].contains("1 new: red/br.red")
 }
 
 test "the sample has text in every color" {

@@ -2,6 +2,7 @@
 // picks the nearest that the terminal has, so no approximation can get back into the numbers.
 import extra/tui { Frame, Style }
 import ../contrast
+import ../pair { Pair }
 import ../rgb { Rgb }
 
 pub data Box { column: Int, row: Int, width: Int, height: Int }
@@ -27,3 +28,16 @@ pub fn fill(edit frame: Frame, box: Box, color: Rgb) {
 
 // Ends the text with an ellipsis if it's too wide.
 pub fn fit(text: Str, width: Int) -> Text { tui.truncate(text, max(width, 0)) }
+
+// Follows `lead` with as many whole names as fit. `rest` is told how many were left out, and
+// returns what stands in for them.
+pub fn fit_pairs(lead: Str, pairs: [Pair], width: Int, rest: fn(Int) -> Text) -> Text {
+  names = pairs.map(pair => pair.label())
+  var shown = names.size, line = lead + names.join(", ")
+  while shown > 0 and line.char_count() > width {
+    shown -= 1
+    line = lead + (names[..shown] + [rest(names.size - shown)]).join(", ")
+  }
+
+  line
+}

@@ -32,13 +32,7 @@ pub fn show(app: App) {
 fn draw_warning(edit frame: Frame, app: App, row: Int, warning: Warning, is_selected: Bool) {
   pair = warning.pair
   is_contrast = pair.measure() is :contrast
-  names = if is_contrast {
-    "{pair.second.label} on bg"
-  } else {
-    "{pair.first.label}/{pair.second.label}"
-  }
-
-  var column = 0, line = names.pad_end(pair_width)
+  var column = 0, line = pair.label().pad_end(pair_width)
   if frame.columns >= roomy {
     paint.fill(edit frame, Box { column: 0, row, width: 2, height: 1 }, app.shown(pair.first))
     paint.fill(edit frame, Box { column: 2, row, width: 2, height: 1 }, app.shown(pair.second))
