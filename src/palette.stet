@@ -54,6 +54,12 @@ pub fn Palette.starter() -> Palette {
 
 pub fn Palette.get(self, slot: Slot) -> Rgb { @colors[Int(slot)] }
 
+pub fn Palette.with_color(self, slot: Slot, color: Rgb) -> Palette {
+  var changed = copy self
+  changed.colors[Int(slot)] = color
+  changed
+}
+
 // Returns the contrast of text in this color against the background.
 pub fn Palette.contrast(self, slot: Slot) -> contrast.Ratio {
   contrast.ratio(@get(slot), @get(:background))

@@ -17,6 +17,8 @@ pub fn Rgb.from_hex(text: Str) -> Rgb? {
   Rgb(u32(try digits.parse_digits(16)))
 }
 
+pub fn Rgb.number(self) -> Int { 0x10000 * Int(@red) + 0x100 * Int(@green) + Int(@blue) }
+
 pub fn Rgb.hex(self) -> Text { "#{@red.hex(2)}{@green.hex(2)}{@blue.hex(2)}" }
 
 // Returns the light that each channel gives, from 0 to 1.
@@ -31,7 +33,17 @@ fn to_level(light: F64) -> u8 {
   u8((colors.linear_to_srgb(light) * 255.0).round().to_int_clamped(0, 255))
 }
 
-fn to_light(channel: u8) -> F64 { colors.srgb_to_linear(F64(channel) / 255.0) }
+// A search for mends asks for these millions of times.
+const lights: List<F64> = List.filled_by(256, level => colors.srgb_to_linear(F64(level) / 255.0))
+
+fn to_light(channel: u8) -> F64 { lights[channel] }
 
 expect Rgb(0x0a80ff) == Rgb { red: 10, green: 128, blue: 255 }
 expect Rgb(0x0a80ff).hex() == "#0a80ff"
+expect Rgb(0x0a80ff).number() == 0x0a80ff
+
+test "the table has just what the formula gives at run time" {
+  for level in 0..256 {
+    expect to_light(u8(level)) == colors.srgb_to_linear(F64(level) / 255.0)
+  }
+}

@@ -64,7 +64,7 @@ proof fn clarity_keeps_order(one: Warning, other: Warning) {
   claim if one.clarity() <= other.clarity() { exact_clarity(one) <= exact_clarity(other) }
 }
 
-fn all_pairs() -> List<Pair> {
+pub fn all_pairs() -> List<Pair> {
   claim every pair: Pair { result.has(pair) }
 
   var pairs = List<Pair>()

@@ -1,0 +1,79 @@
+import ./plain_mends { Offer }
+import ./screens { colorful_palette }
+
+fn Mend.offer(self) -> Offer {
+  Offer { slot: @slot, hex: @color().hex(), size: @size, cleared: @cleared, harms: @harms }
+}
+
+fn starter_offers(first: Slot, second: Slot) -> List<Text> {
+  offers(Draft.new(Palette.starter()), Pair { first, second }).map(mend => {
+    harms = mend.harms.map(pair => pair.label()).join(" ")
+    "{mend.slot.name} {mend.color().hex()} {mend.size} {mend.cleared} {harms}"
+  })
+}
+
+test "the starter's offers" {
+  expect starter_offers(:red, :green) == [
+    "red #ec8185 96 2 red/br.red",
+    "green #88a682 113 2 green/br.red",
+    "green #7cbf35 101 1 green/yellow green/br.red green/br.green",
+  ]
+
+  expect starter_offers(:background, :red)
+    == ["red #e27363 48 1 red/br.red", "red #f16e67 47 1 red/yellow red/br.red"]
+
+  expect starter_offers(:background, :black).is_empty()
+  expect starter_offers(:background, :green).is_empty()
+}
+
+fn check_offers(draft: Draft, pair: Pair) {
+  offered = offers(draft, pair)
+  tunings = Slot.all.map(slot => draft.tuning(slot))
+  expect offered.map(mend => mend.offer()) == plain_mends.offers(draft.palette, tunings, pair)
+}
+
+test "the offers for each of the starter's warnings match the plain model" {
+  set_time_limit(120s)
+  for warning in warnings.rank(Palette.starter()) {
+    check_offers(Draft.new(Palette.starter()), warning.pair)
+  }
+}
+
+test "so do those for any palette" (seed: u32, choice: u8) {
+  set_time_limit(120s)
+  draft = Draft.new(colorful_palette(seed))
+  ranked = warnings.rank(draft.palette)
+  if not ranked.is_empty() { check_offers(draft, ranked[choice % ranked.size].pair) }
+}
+
+test "so do those for identical colors, which tie, even at the ends of the sliders" {
+  set_time_limit(120s)
+  color = Rgb(u32(each(0x000000, 0xffffff, 0x808080, 0xff0000, 0x0000ff)))
+  twins = Palette.starter()
+    .with_color(:background, Rgb(u32(each(0x000000, 0xffffff))))
+    .with_color(:white, color)
+    .with_color(:foreground, color)
+
+  check_offers(Draft.new(twins), Pair { first: :white, second: :foreground })
+}
+
+test "a mend starts from the sliders, which remember a gray's hue" {
+  var draft = Draft.new(Palette.starter().with_color(:white, Rgb(0x9d9d9d)))
+  _ = draft.nudge(:blue, :saturation, -10_000)
+  pair = Pair { first: :blue, second: :white }
+  check_offers(draft, pair)
+  expect offers(draft, pair).map(mend => mend.color())
+    != offers(Draft.new(draft.palette), pair).map(mend => mend.color())
+}
+
+test "of several ways to one color, a mend takes the fewest steps" {
+  // Only white is far enough from this gray, and it's white whatever its hue.
+  draft = Draft.new(
+    Palette.starter()
+      .with_color(:background, Rgb(0x767676))
+      .with_color(:bright_white, Rgb(0xfafafa))
+  )
+
+  expect offers(draft, Pair { first: :background, second: :bright_white }).map(mend => mend.tuning)
+    == [Hsl { hue: 0, saturation: 0, lightness: 10_000 }]
+}
