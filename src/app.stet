@@ -1,6 +1,7 @@
 // The editor's state, and what the user can do to it. This module knows nothing about the screen.
 import ./draft { Draft }
 import ./hsl { Channel }
+import ./mends { Mend }
 import ./pair { Pair }
 import ./palette { Direction, Palette, Slot }
 import ./price { Price }
@@ -51,6 +52,9 @@ pub type Action =
   | previous_warning
   | switch_sides
   | deselect
+  | offer_mends
+  // Offers are numbered from 1.
+  | take_offer(number: u8)
   | undo
   | redo
   | save
@@ -61,7 +65,7 @@ pub type Action =
   // A key that has no job, apart from closing a dialog.
   | other
 
-pub type Dialog = help | quit | overwrite(then_quits: Bool)
+pub type Dialog = help | offers(List<Mend>) | quit | overwrite(then_quits: Bool)
 
 // What the app asks of the world outside it.
 pub type Request = save(Save) | quit | interrupt
@@ -112,8 +116,8 @@ pub fn App.compared(self) -> Pair {
 }
 
 pub fn App.apply(edit self, action: Action) -> Request? {
-  // Only a nudge, an undo or a redo changes a color.
-  claim action is :raise(_) | :lower(_) | :undo | :redo or @draft == old @draft
+  // Only a nudge, a mend, an undo or a redo changes a color.
+  claim action is :raise(_) | :lower(_) | :take_offer(_) | :undo | :redo or @draft == old @draft
 
   // A nudge changes only the color that was chosen.
   claim if action is :raise(_) | :lower(_) {
@@ -181,16 +185,24 @@ pub fn App.apply(edit self, action: Action) -> Request? {
 
   // A question is only ever open for the next action, so a later yes can't answer it.
   claim if @dialog is some(dialog) {
-    (old @dialog) is none and (dialog, action) is (:quit, :quit | :interrupt) | (:help, :help)
+    (old @dialog) is none
+      and (dialog, action) is (:quit, :quit | :interrupt)
+        | (:help, :help)
+        | (:offers(_), :offer_mends)
   }
 
   @message.clear()
   @price = none
   asked = @dialog.take()
   if action is :interrupt and (asked == :quit or @unsaved().is_empty()) { return :interrupt }
-  if asked is some(dialog) { return @answer(dialog, action) }
 
   before = @palette()
+  request = if asked is some(dialog) { @answer(dialog, action) } else { @perform(action) }
+  if @palette() != before { @price = Price.between(before, @palette()) }
+  request
+}
+
+fn App.perform(edit self, action: Action) -> Request? {
   match action {
     :move(direction) => {
       @chosen = @chosen.neighbor(direction)
@@ -205,25 +217,33 @@ pub fn App.apply(edit self, action: Action) -> Request? {
     :previous_warning => @select_warning(-1)
     :switch_sides => @switch_sides()
     :deselect => @selection = none
+    :offer_mends => @offer_mends()
     :undo => if @draft.undo() is some(slot) { @choose(slot) } else { @message = "Nothing to undo." }
     :redo => if @draft.redo() is some(slot) { @choose(slot) } else { @message = "Nothing to redo." }
     :save => return :save(Save { palette: @palette() })
     :quit => if @unsaved().is_empty() { return :quit } else { @dialog = :quit }
     :interrupt => @dialog = :quit
     :help => @dialog = :help
-    :confirm | :other => {}
+    :take_offer(_) | :confirm | :other => {}
   }
 
-  if @palette() != before { @price = Price.between(before, @palette()) }
   none
 }
 
-fn App.answer(self, dialog: Dialog, action: Action) -> Request? {
+fn App.answer(edit self, dialog: Dialog, action: Action) -> Request? {
   match (dialog, action) {
     (:quit, :confirm) => :quit
     (:quit, :save) => :save(Save { palette: @palette(), then_quits: true })
     (:overwrite(then_quits), :confirm) =>
       :save(Save { palette: @palette(), overwrites: true, then_quits })
+    (:offers(offers), :take_offer(number)) => {
+      if offers.get(Int(number) - 1) is some(mend) {
+        @draft.tune(mend.slot, mend.tuning)
+        @choose(mend.slot)
+      }
+
+      none
+    }
     else => none
   }
 }
@@ -266,6 +286,18 @@ fn App.nudge(edit self, channel: Channel, step: Int) {
     @message = "Black and white have no {channel.name} to see. Change the lightness first."
   } else if channel is :hue and @draft.tuning(@chosen).saturation == 0 {
     @message = "Gray has no hue to see. Raise the saturation with S."
+  }
+}
+
+fn App.offer_mends(edit self) {
+  pair = @compared()
+  offers = mends.offers(@draft, pair)
+  if not offers.is_empty() {
+    @dialog = :offers(offers)
+  } else if warnings.check(@palette(), pair) is none {
+    @message = "{pair.label()} passes already."
+  } else {
+    @message = "{pair.label()} has no mend within reach."
   }
 }
 
@@ -321,8 +353,8 @@ pub fn preview_is_ignored(app: App, other_preview: Vision, action: Action) -> Bo
   first.apply(action) == second.apply(action) and second == App { ..first, preview: second.preview }
 }
 
-// A nudge, an undo or a redo is exactly one of the draft's, so what's proved of those holds of the
-// actions too. A key that answers a dialog edits nothing.
+// An edit, an undo or a redo is exactly one of the draft's, so what's proved of those holds of the
+// actions too. A key that answers a dialog edits nothing, unless it takes an offer.
 pub fn an_action_is_one_edit(before: App, action: Action) -> Bool {
   claim result
 
@@ -336,6 +368,9 @@ pub fn an_action_is_one_edit(before: App, action: Action) -> Bool {
       :redo => _ = draft.redo()
       else => {}
     }
+  } else if (before.dialog, action) is (some(:offers(offers)), :take_offer(number))
+      and 1 <= number <= offers.size {
+    draft.tune(offers[number - 1].slot, offers[number - 1].tuning)
   }
 
   app.draft == draft

@@ -48,10 +48,14 @@ pub fn Draft.nudge(edit self, slot: Slot, channel: Channel, step: Int) -> Bool {
   tuning = @tuning(slot).nudged(channel, step)
   if tuning == @tuning(slot) { return false }
 
+  @tune(slot, tuning)
+  true
+}
+
+pub fn Draft.tune(edit self, slot: Slot, tuning: Hsl) {
   opposite = @apply(Edit { slot, color: tuning.to_rgb(), tuning })
   @past.push(opposite)
   @future.clear()
-  true
 }
 
 // Returns the slot that changed, or none if there's nothing to undo.

@@ -22,6 +22,11 @@ pub table action_for(key: tui.Key, mods: tui.Mods) -> Action? {
   :tab                     | :shift => :previous_warning
   :char('x')               | :plain => :switch_sides
   :escape                  | :plain => :deselect
+  :char('m')               | :plain => :offer_mends
+  :char('1')               | :plain => :take_offer(1)
+  :char('2')               | :plain => :take_offer(2)
+  :char('3')               | :plain => :take_offer(3)
+  :char('4')               | :plain => :take_offer(4)
   :char('u')               | :plain => :undo
   :char('U') or :char('r') | :plain => :redo
   :char('w')               | :plain => :save

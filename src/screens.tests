@@ -7,6 +7,7 @@ import ./palette { Palette }
 import ./rgb { Rgb }
 import ./view
 
+pub const left = "\x1b[D"
 pub const right = "\x1b[C"
 pub const down = "\x1b[B"
 
@@ -15,11 +16,21 @@ pub fn frame_after(
   size: (Int, Int) = (80, 24),
   start: Palette = Palette.starter(),
 ) -> Frame {
+  play(typed, size, start).1
+}
+
+pub fn app_after(typed: Str, start: Palette = Palette.starter()) -> App {
+  play(typed, (80, 24), start).0
+}
+
+fn play(typed: Str, size: (Int, Int), start: Palette) -> (App, Frame) {
   var app = App.new(start, "dusk.txt"), session = ui.Session.new(size)
-  session.send_keys(typed)
-  session.render((edit provider) => with ui.View = edit provider {
+  session.send_keys(typed, uses_alt: false)
+  frame = session.render((edit provider) => with ui.View = edit provider {
     _ = view.show(edit app, :true_color)
   })
+
+  (app, frame)
 }
 
 pub fn message_after(typed: Str, columns: Int = 80, start: Palette = Palette.starter()) -> Text {

@@ -185,6 +185,7 @@ test "the keys are on show, and ? explains them until the next key" {
   expect screen_after("").contains("←↑↓→ color") and screen_after("").contains("q quit")
   expect frame_after("", size: (40, 20)).text().contains("? help")
   expect screen_after("?").contains("choose a color") and screen_after("?").contains("approximate.")
+  expect screen_after("").contains("m mend") and screen_after("?").contains("offer mends")
   expect screen_after("?z") == screen_after("")
 }
 
@@ -225,7 +226,8 @@ test "any keys can be pressed, with any palette, on a screen of any size" (
   rows: u8,
 ) {
   set_time_limit(120s)
-  strokes = ["\x1b[D", right, down, "\x1b"] + "hHsSlLfvVnpxurwqy?z".char_list().map(key => "{key}")
+  strokes =
+    ["\x1b[D", right, down, "\x1b"] + "hHsSlLfvVnpxm12urwqy?z".char_list().map(key => "{key}")
   var app = App.new(palette, "dusk.txt"), session = ui.Session.new((columns, rows % 64))
   for choice in choices {
     session.send_keys(strokes[choice % strokes.size])

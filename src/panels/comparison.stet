@@ -2,7 +2,6 @@
 import extra/term_ui as ui
 import extra/tui { Frame, Style }
 import ../app { App }
-import ../pair { Pair }
 import ../vision { Vision }
 import ./paint { Box }
 
@@ -24,7 +23,7 @@ fn draw(edit frame: Frame, app: App) {
   top = max(frame.rows - Vision.all.size, 0)
   if top > 1 {
     large = Box { column: 0, row: 0, width: frame.columns, height: top - 1 }
-    draw_pair(edit frame, app, app.preview, large)
+    paint.side_by_side(edit frame, large, app.compared(), app.palette(), app.preview)
   }
 
   // If they don't all fit, those that do best are the ones to leave out.
@@ -38,28 +37,12 @@ fn draw_vision(edit frame: Frame, app: App, vision: Vision, row: Int) {
   frame.put(0, row, vision.label, Style { underline: vision == app.preview })
 
   width = max(frame.columns - label_width - score_width, 0)
-  draw_pair(edit frame, app, vision, Box { column: label_width, row, width, height: 1 })
+  strip = Box { column: label_width, row, width, height: 1 }
+  paint.side_by_side(edit frame, strip, pair, app.palette(), vision)
 
   is_troubled = pair.troubles(app.palette(), vision)
   score = pair.measure().text(pair.score(app.palette(), vision)).pad_start(score_width - 2)
   column = label_width + width
   caption = paint.fit(score + if is_troubled { " !" } else { "" }, frame.columns - column)
   frame.put(column, row, caption, Style { bold: is_troubled })
-}
-
-// Draws two blocks that touch. If one is the background, it has text in the other's color.
-fn draw_pair(edit frame: Frame, app: App, vision: Vision, box: Box) {
-  Pair { first, second } = app.compared()
-  (left, right) = (vision.sees(app.palette().get(first)), vision.sees(app.palette().get(second)))
-  half = box.width / 2
-  paint.fill(edit frame, Box { ..box, width: half }, left)
-  paint.fill(edit frame, Box { ..box, column: box.column + half, width: half }, right)
-  if first is :background and half >= 4 {
-    frame.put(
-      box.column + (half - 4) / 2,
-      box.row + box.height / 2,
-      "Text",
-      paint.style(right, left),
-    )
-  }
 }

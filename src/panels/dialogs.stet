@@ -2,10 +2,12 @@
 import extra/term_ui as ui
 import ../app { App, Dialog }
 import ./help
+import ./offers
 
 pub fn show(app: App, dialog: Dialog) {
   match dialog {
     :help => help.show()
+    :offers(mends) => offers.show(app, mends)
     :quit => question("Unsaved edits", [
       "You've edited {app.unsaved().size.with_noun("color", "colors")} without saving.",
       "",

@@ -7,6 +7,7 @@ const reminders = [
   ("h s l", "nudge"),
   ("v", "vision"),
   ("n p", "warnings"),
+  ("m", "mend"),
   ("u", "undo"),
   ("w", "save"),
   ("?", "help"),
@@ -22,16 +23,19 @@ const all_keys = [
   ("n p", "select the next or previous warning (Tab too)"),
   ("x", "choose the other color of the pair"),
   ("Esc", "deselect the warning"),
+  ("m", "offer mends for the pair on show"),
   ("u r", "undo, redo"),
   ("w q", "save, quit"),
 ]
 
 // A narrow screen keeps the last ones, since ? leads to the rest.
 pub fn key_line(columns: Size) {
+  // All of them fit 80 columns, but only with single spaces.
+  gap = if 80 <= columns < 89 { "" } else { " " }
   var runs = List<Run>()
-  for (keys, job) in reminders[if columns < 80 { 5 } else { 0 }..] {
+  for (keys, job) in reminders[if columns < 80 { 6 } else { 0 }..] {
     runs.push(Run { text: " {keys}", style: Style { bold: true } })
-    runs.push(Run { text: " {job} " })
+    runs.push(Run { text: " {job}{gap}" })
   }
 
   ui.styled_text(runs, wraps: false)

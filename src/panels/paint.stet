@@ -3,7 +3,9 @@
 import extra/tui { Frame, Style }
 import ../contrast
 import ../pair { Pair }
+import ../palette { Palette }
 import ../rgb { Rgb }
+import ../vision { Vision }
 
 pub data Box { column: Int, row: Int, width: Int, height: Int }
 
@@ -40,4 +42,16 @@ pub fn fit_pairs(lead: Str, pairs: [Pair], width: Int, rest: fn(Int) -> Text) ->
   }
 
   line
+}
+
+// Draws two blocks that touch. If one is the background, it has text in the other's color.
+pub fn side_by_side(edit frame: Frame, box: Box, pair: Pair, palette: Palette, vision: Vision) {
+  Pair { first, second } = pair
+  (left, right) = (vision.sees(palette.get(first)), vision.sees(palette.get(second)))
+  half = box.width / 2
+  fill(edit frame, Box { ..box, width: half }, left)
+  fill(edit frame, Box { ..box, column: box.column + half, width: half }, right)
+  if first is :background and half >= 4 {
+    frame.put(box.column + (half - 4) / 2, box.row + box.height / 2, "Text", style(right, left))
+  }
 }
