@@ -1,5 +1,6 @@
 // The editor's state, and what the user can do to it. This module knows nothing about the screen.
-import ./draft { Draft }
+import ./difference
+import ./draft { Draft, Scope }
 import ./hsl { Channel }
 import ./mends { Mend }
 import ./pair { Pair }
@@ -55,6 +56,7 @@ pub type Action =
   | offer_mends
   // Offers are numbered from 1.
   | take_offer(number: u8)
+  | take_harmless_mends
   | undo
   | redo
   | save
@@ -117,7 +119,8 @@ pub fn App.compared(self) -> Pair {
 
 pub fn App.apply(edit self, action: Action) -> Request? {
   // Only a nudge, a mend, an undo or a redo changes a color.
-  claim action is :raise(_) | :lower(_) | :take_offer(_) | :undo | :redo or @draft == old @draft
+  claim action is :raise(_) | :lower(_) | :take_offer(_) | :take_harmless_mends | :undo | :redo
+    or @draft == old @draft
 
   // A nudge changes only the color that was chosen.
   claim if action is :raise(_) | :lower(_) {
@@ -218,8 +221,17 @@ fn App.perform(edit self, action: Action) -> Request? {
     :switch_sides => @switch_sides()
     :deselect => @selection = none
     :offer_mends => @offer_mends()
-    :undo => if @draft.undo() is some(slot) { @choose(slot) } else { @message = "Nothing to undo." }
-    :redo => if @draft.redo() is some(slot) { @choose(slot) } else { @message = "Nothing to redo." }
+    :take_harmless_mends => @take_harmless_mends()
+    :undo => if @draft.undo() is some(scope) {
+      @turn_to(scope)
+    } else {
+      @message = "Nothing to undo."
+    }
+    :redo => if @draft.redo() is some(scope) {
+      @turn_to(scope)
+    } else {
+      @message = "Nothing to redo."
+    }
     :save => return :save(Save { palette: @palette() })
     :quit => if @unsaved().is_empty() { return :quit } else { @dialog = :quit }
     :interrupt => @dialog = :quit
@@ -279,6 +291,10 @@ fn App.choose(edit self, slot: Slot) {
   @chosen = slot
 }
 
+fn App.turn_to(edit self, scope: Scope) {
+  if scope is :color(slot) { @choose(slot) }
+}
+
 fn App.nudge(edit self, channel: Channel, step: Int) {
   if not @draft.nudge(@chosen, channel, step) {
     @message = "The {channel.name} can't go any {if step > 0 { "higher" } else { "lower" }}."
@@ -298,6 +314,16 @@ fn App.offer_mends(edit self) {
     @message = "{pair.label()} passes already."
   } else {
     @message = "{pair.label()} has no mend within reach."
+  }
+}
+
+fn App.take_harmless_mends(edit self) {
+  before = @warnings().size.with_noun("warning", "warnings")
+  changed = mends.take_harmless(edit @draft)
+  @message = if changed == 0 {
+    "Nothing changed: found no harmless mend of size {difference.text(mends.max_harmless_size)} or less."
+  } else {
+    "{changed.with_noun("color", "colors")} changed, and {before} became {@warnings().size}."
   }
 }
 
@@ -364,6 +390,7 @@ pub fn an_action_is_one_edit(before: App, action: Action) -> Bool {
     match action {
       :raise(channel) => _ = draft.nudge(before.chosen, channel, before.step(channel))
       :lower(channel) => _ = draft.nudge(before.chosen, channel, -before.step(channel))
+      :take_harmless_mends => _ = mends.take_harmless(edit draft)
       :undo => _ = draft.undo()
       :redo => _ = draft.redo()
       else => {}

@@ -19,9 +19,25 @@ spec fn describes(tuning: Hsl, color: Rgb) -> Bool {
   tuning == Hsl.from_rgb(color) or color == tuning.to_rgb()
 }
 
-// What to put in a slot. The history holds these and not whole palettes, to keep it small.
-type Edit { slot: Slot, color: Rgb, tuning: Hsl }
+// One step of the history. Most hold one color and not a whole palette, to keep it small.
+type Edit = one(Change) | all(Box<Snapshot>)
+
+// What to put in a slot.
+type Change { slot: Slot, color: Rgb, tuning: Hsl }
   claim describes(@tuning, @color)
+
+type Snapshot { palette: Palette, tunings: [Hsl; slot_count] }
+  claim every at in 0..slot_count { describes(@tunings[at], @palette.colors[at]) }
+
+// What an edit was made to.
+pub type Scope = color(Slot) | whole_palette
+
+fn Edit.scope(self) -> Scope {
+  match self {
+    :one(change) => :color(change.slot)
+    :all(_) => :whole_palette
+  }
+}
 
 pub fn Draft.new(palette: Palette) -> Draft {
   claim result.palette == palette
@@ -53,31 +69,48 @@ pub fn Draft.nudge(edit self, slot: Slot, channel: Channel, step: Int) -> Bool {
 }
 
 pub fn Draft.tune(edit self, slot: Slot, tuning: Hsl) {
-  opposite = @apply(Edit { slot, color: tuning.to_rgb(), tuning })
+  @record(:one(Change { slot, color: tuning.to_rgb(), tuning }))
+}
+
+// Takes all of another draft's colors, as one edit.
+pub fn Draft.adopt(edit self, other: Draft) {
+  @record(:all(Box.of(Snapshot { palette: other.palette, tunings: other.tunings })))
+}
+
+fn Draft.record(edit self, step: Edit) {
+  opposite = @apply(step)
   @past.push(opposite)
   @future.clear()
 }
 
-// Returns the slot that changed, or none if there's nothing to undo.
-pub fn Draft.undo(edit self) -> Slot? {
-  opposite = @apply(try @past.pop())
+// Returns none if there's nothing to undo.
+pub fn Draft.undo(edit self) -> Scope? {
+  step = try @past.pop()
+  opposite = @apply(step)
   @future.push(opposite)
-  opposite.slot
+  step.scope()
 }
 
-// Returns the slot that changed, or none if there's nothing to redo.
-pub fn Draft.redo(edit self) -> Slot? {
-  opposite = @apply(try @future.pop())
+// Returns none if there's nothing to redo.
+pub fn Draft.redo(edit self) -> Scope? {
+  step = try @future.pop()
+  opposite = @apply(step)
   @past.push(opposite)
-  opposite.slot
+  step.scope()
 }
 
 // Returns the edit that reverses this one.
-fn Draft.apply(edit self, change: Edit) -> Edit {
-  Edit {
-    slot: change.slot,
-    color: replace(edit @palette.colors[Int(change.slot)], change.color),
-    tuning: replace(edit @tunings[Int(change.slot)], change.tuning),
+fn Draft.apply(edit self, step: Edit) -> Edit {
+  match step {
+    :one(change) => :one(Change {
+      slot: change.slot,
+      color: replace(edit @palette.colors[Int(change.slot)], change.color),
+      tuning: replace(edit @tunings[Int(change.slot)], change.tuning),
+    })
+    :all(snapshot) => :all(Box.of(Snapshot {
+      palette: replace(edit @palette, snapshot.palette),
+      tunings: replace(edit @tunings, snapshot.tunings),
+    }))
   }
 }
 
@@ -88,7 +121,7 @@ pub fn undo_reverses_a_nudge(before: Draft, slot: Slot, channel: Channel, step: 
 
   var draft = copy before
   if not draft.nudge(slot, channel, step) { return draft == before }
-  draft.undo() == slot and draft == Draft { ..before, future: draft.future }
+  draft.undo() == :color(slot) and draft == Draft { ..before, future: draft.future }
 }
 
 // Whenever there's something to undo, redo takes that undo back exactly.
@@ -96,6 +129,6 @@ pub fn redo_reverses_an_undo(before: Draft) -> Bool {
   claim result
 
   var draft = copy before
-  slot = draft.undo() else return before.past.is_empty() and draft == before
-  draft.redo() == slot and draft == before
+  scope = draft.undo() else return before.past.is_empty() and draft == before
+  draft.redo() == scope and draft == before
 }

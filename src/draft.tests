@@ -14,7 +14,7 @@ test "a color keeps its hue on the way through black" {
   expect draft.palette == Palette.starter()
 }
 
-type Step = nudge(Slot, Channel, i16) | undo | redo
+type Step = nudge(Slot, Channel, i16) | adopt(Palette) | undo | redo
 
 test "the history matches a list of whole palettes" (start: Palette, steps: List<Step>) {
   var draft = Draft.new(start), versions: List<Palette> = [start], current = 0
@@ -23,6 +23,12 @@ test "the history matches a list of whole palettes" (start: Palette, steps: List
       :nudge(slot, channel, amount) => if draft.nudge(slot, channel, amount) {
         versions.truncate(current + 1)
         versions.push(draft.palette)
+        current += 1
+      }
+      :adopt(palette) => {
+        draft.adopt(Draft.new(palette))
+        versions.truncate(current + 1)
+        versions.push(palette)
         current += 1
       }
       :undo => {

@@ -27,6 +27,7 @@ pub table action_for(key: tui.Key, mods: tui.Mods) -> Action? {
   :char('2')               | :plain => :take_offer(2)
   :char('3')               | :plain => :take_offer(3)
   :char('4')               | :plain => :take_offer(4)
+  :char('M')               | :plain => :take_harmless_mends
   :char('u')               | :plain => :undo
   :char('U') or :char('r') | :plain => :redo
   :char('w')               | :plain => :save

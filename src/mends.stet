@@ -21,11 +21,36 @@ pub data Mend {
 pub fn Mend.color(self) -> Rgb { @tuning.to_rgb() }
 
 // Returns each color's gentlest mend and its smallest, in the order that they're numbered. There
-// are none for a pair that passes.
-pub fn offers(draft: Draft, pair: Pair) -> List<Mend> {
-  var offered = [pair.first, pair.second].flat_map(slot => best_of(search(draft, pair, slot)))
+// are none for a pair that passes. Mends that are larger than `max_size` are ignored.
+pub fn offers(draft: Draft, pair: Pair, max_size: Difference = Int.max_value()) -> List<Mend> {
+  var offered =
+    [pair.first, pair.second].flat_map(slot => best_of(search(draft, pair, slot, max_size)))
   offered.sort_by(mend => (mend.harms.size, mend.size, Int(mend.slot)))
   offered
+}
+
+// The largest mend that's taken without being looked at.
+pub const max_harmless_size = 120
+
+// Goes once through the warnings that aren't dimmed, and takes a small, harmless mend for each that
+// has one. It's all one edit, or none. Returns how many colors changed.
+pub fn take_harmless(edit draft: Draft) -> Int {
+  var mended = copy draft
+  for warning in warnings.rank(draft.palette) {
+    if warning.is_often_meant { continue }
+
+    // A color's smallest harmless mend is always offered, so the limit hides only those above it.
+    offered = offers(mended, warning.pair, max_harmless_size)
+    mend = offered.first_where(offer => {
+      offer.harms.is_empty() and mended.palette.get(offer.slot) == draft.palette.get(offer.slot)
+    }) else continue
+
+    mended.tune(mend.slot, mend.tuning)
+  }
+
+  changed = Slot.all.count(slot => mended.palette.get(slot) != draft.palette.get(slot))
+  if changed > 0 { draft.adopt(mended) }
+  changed
 }
 
 fn best_of(mends: [Mend]) -> List<Mend> {
@@ -57,7 +82,7 @@ fn within_reach(start: Hsl) -> List<Hsl> {
 
 // Returns one color's mends for the pair. It leaves out those that are larger than a harmless one,
 // since they're never offered, and assessing them is slow.
-fn search(draft: Draft, pair: Pair, slot: Slot) -> List<Mend> {
+fn search(draft: Draft, pair: Pair, slot: Slot, max_size: Difference) -> List<Mend> {
   palette = draft.palette
   if slot is :background or not is_warned(palette, pair) { return [] }
 
@@ -66,7 +91,7 @@ fn search(draft: Draft, pair: Pair, slot: Slot) -> List<Mend> {
     .map(tuning => (tuning, difference.between(palette.get(slot), tuning.to_rgb())))
     .sorted_by(((_, size)) => size)
 
-  var found = List<Mend>(), limit = Int.max_value()
+  var found = List<Mend>(), limit = max_size
   for (tuning, size) in candidates {
     if size > limit { break }
     if is_warned(palette.with_color(slot, tuning.to_rgb()), pair) { continue }

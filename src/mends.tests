@@ -77,3 +77,15 @@ test "of several ways to one color, a mend takes the fewest steps" {
   expect offers(draft, Pair { first: :background, second: :bright_white }).map(mend => mend.tuning)
     == [Hsl { hue: 0, saturation: 0, lightness: 10_000 }]
 }
+
+// The model takes seconds for a palette, so it gets only a few.
+test "the harmless mends are those that the plain model takes" {
+  set_time_limit(120s)
+  var draft = Draft.new(each(Palette.starter(), colorful_palette(1), colorful_palette(2)))
+  _ = draft.nudge(:yellow, :saturation, -10_000)
+  listed = warnings.rank(draft.palette).filter(warning => not warning.is_often_meant)
+  tunings = Slot.all.map(slot => draft.tuning(slot))
+  expected = plain_mends.after_harmless(draft.palette, tunings, listed.map(warning => warning.pair))
+  expect take_harmless(edit draft) > 0
+  expect draft.palette == expected
+}

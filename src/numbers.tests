@@ -8,8 +8,9 @@ import ./hsl { Hsl }
 import ./pair { Pair }
 import ./palette { Palette, Slot }
 import ./panels/paint
-import ./rgb { Rgb }
-import ./screens { cells, colorful_palette, down, frame_after, locate, message_after, right }
+import ./screens {
+  cells, clear_palette, colorful_palette, down, frame_after, locate, message_after, right,
+}
 import ./vision { Vision }
 
 // Has a score for each vision, in order.
@@ -232,15 +233,8 @@ test "an edit's price counts both ways, and names the new warnings in order, as 
   }
 }
 
-// A search found these. Their closest pair is ΔE 10.1 apart.
-const clear_colors: List<u32> = [
-  0x000000, 0xe7ecf4, 0xbbd6fb, 0x69892a, 0xfff0e4, 0xbd916e, 0x2ebb0f, 0xc89dfa, 0xa2ff03,
-  0x6470ff, 0x4a8289, 0x8aa09a, 0x7c7c5e, 0xf99bcd, 0xd55baf, 0xbcc875, 0x7fd5ad, 0xd5ff9a,
-]
-
 test "a palette that's clear to everyone gets no warning, until a nudge spoils it" {
-  var start = Palette.starter()
-  for at, color in clear_colors { start.colors[at] = Rgb(color) }
+  start = clear_palette()
   screen = frame_after("n", start: start).text()
   expect screen.contains("Every pair is clear") and screen.contains("There are no warnings.")
   expect not screen.contains("!")

@@ -5,6 +5,7 @@ import ./difference
 import ./hsl { Channel, Hsl }
 import ./pair { Pair }
 import ./palette { Palette, Slot }
+import ./rgb { Rgb }
 import ./vision { Vision }
 
 pub data Offer { slot: Slot, hex: Text, size: Int, cleared: Int, harms: List<Pair> }
@@ -88,4 +89,21 @@ pub fn offers(colors: Palette, tunings: [Hsl], pair: Pair) -> List<Offer> {
   }
 
   listed.sorted_by(offer => offer.size).sorted_by(offer => offer.harms.size)
+}
+
+// Returns the colors after M, given the warnings that aren't dimmed.
+pub fn after_harmless(start: Palette, tunings: [Hsl], listed: [Pair]) -> Palette {
+  var colors = copy start, changed = List<Slot>()
+  for pair in listed {
+    // A changed color's tuning is out of date here, but its offers are never taken.
+    for offer in offers(colors, tunings, pair) {
+      if offer.harms.is_empty() and offer.size <= 120 and not changed.has(offer.slot) {
+        colors.colors[Int(offer.slot)] = Rgb.from_hex(offer.hex) else panic("it's a color's code")
+        changed.push(offer.slot)
+        break
+      }
+    }
+  }
+
+  colors
 }

@@ -44,6 +44,18 @@ pub fn colorful_palette(seed: u32) -> Palette {
   colorful
 }
 
+// A search found these. Their closest pair is ΔE 10.1 apart.
+const clear_colors: List<u32> = [
+  0x000000, 0xe7ecf4, 0xbbd6fb, 0x69892a, 0xfff0e4, 0xbd916e, 0x2ebb0f, 0xc89dfa, 0xa2ff03,
+  0x6470ff, 0x4a8289, 0x8aa09a, 0x7c7c5e, 0xf99bcd, 0xd55baf, 0xbcc875, 0x7fd5ad, 0xd5ff9a,
+]
+
+pub fn clear_palette() -> Palette {
+  var clear = Palette.starter()
+  for at, color in clear_colors { clear.colors[at] = Rgb(color) }
+  clear
+}
+
 pub data Cell { char: Char, style: Style }
 
 // Returns the frame's rows. Every character that the editor draws is one cell wide.

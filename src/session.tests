@@ -89,8 +89,8 @@ fn Model.follow(edit self, step: Step) {
       (none, :quit | :ctrl_c) => if has_edits { @question = :quit } else { @exit_code = 0 }
       (none, :darken) => _ = @draft.nudge(@chosen, :lightness, -200)
       (none, :left) => @chosen = @chosen.neighbor(:left)
-      (none, :undo) => @chosen = @draft.undo() else @chosen
-      (none, :redo) => @chosen = @draft.redo() else @chosen
+      (none, :undo) => if @draft.undo() is some(:color(slot)) { @chosen = slot }
+      (none, :redo) => if @draft.redo() is some(:color(slot)) { @chosen = slot }
       else => {}
     }
   }

@@ -186,6 +186,7 @@ test "the keys are on show, and ? explains them until the next key" {
   expect frame_after("", size: (40, 20)).text().contains("? help")
   expect screen_after("?").contains("choose a color") and screen_after("?").contains("approximate.")
   expect screen_after("").contains("m mend") and screen_after("?").contains("offer mends")
+  expect screen_after("?").contains("M       take the small mends")
   expect screen_after("?z") == screen_after("")
 }
 
@@ -227,7 +228,7 @@ test "any keys can be pressed, with any palette, on a screen of any size" (
 ) {
   set_time_limit(120s)
   strokes =
-    ["\x1b[D", right, down, "\x1b"] + "hHsSlLfvVnpxm12urwqy?z".char_list().map(key => "{key}")
+    ["\x1b[D", right, down, "\x1b"] + "hHsSlLfvVnpxmM12urwqy?z".char_list().map(key => "{key}")
   var app = App.new(palette, "dusk.txt"), session = ui.Session.new((columns, rows % 64))
   for choice in choices {
     session.send_keys(strokes[choice % strokes.size])

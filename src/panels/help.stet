@@ -24,6 +24,7 @@ const all_keys = [
   ("x", "choose the other color of the pair"),
   ("Esc", "deselect the warning"),
   ("m", "offer mends for the pair on show"),
+  ("M", "take the small mends that harm no pair"),
   ("u r", "undo, redo"),
   ("w q", "save, quit"),
 ]
