@@ -6,6 +6,7 @@ import tasks
 import unix { FakeTerminal, SignalKind }
 import extra/tui
 import ./palette { Palette }
+import ./screens
 
 with Env = FakeEnv { vars: Map(), arguments: ["dusk.txt"] },
   Fs, Disk, FileInfo, FileControl = FakeDisk.new(),
@@ -120,6 +121,23 @@ test "closing the terminal leaves the edits in a rescue copy" {
   expect Stdout.out.ends_with(
     "# There's a rescue copy in dusk.txt.unsaved\n# These edits weren't saved:\nred = #db4740\n"
   )
+}
+
+test "closing the terminal at the offers leaves no copy" {
+  io.save("dusk.txt", starter_with())
+  Signals.after(3s, :hup)
+  expect screen_at(2s, "nnm").contains("Mends for red/green")
+  expect io.list_names(".") == ["dusk.txt"] and saved() == starter_with()
+}
+
+test "closing it after M leaves a copy with the colors that w would have saved" {
+  io.save("dusk.txt", starter_with())
+  Signals.after(2s, :hup)
+  _ = run_with("M")
+  rescued = io.read_text("dusk.txt.unsaved")
+  expect saved() == starter_with()
+  expect document.Document.parse(rescued).palette() == screens.app_after("M").palette()
+  expect run_with("Mwq") == 0 and saved() == rescued
 }
 
 test "opening a palette names its latest rescue copy, and neither loads nor changes any" {
@@ -390,11 +408,11 @@ test "it says so if there's no terminal" {
 }
 
 // Returns what a terminal with this variable shows after a few keys.
-fn screen_with(name: Str, value: Str) -> Text {
+fn screen_with(name: Str, value: Str, keys: Str = "nnvl") -> Text {
   Env.vars = Map.of_pairs([("TERM", "xterm")])
   Env.vars[name] = value
-  Stdin.after(3s, "qy")
-  screen_at(2s, "nnvl")
+  Stdin.after(3s, "\rqy")
+  screen_at(2s, keys)
 }
 
 test "a terminal with fewer colors says so, and shows the same numbers" {
@@ -408,5 +426,12 @@ test "a terminal with fewer colors says so, and shows the same numbers" {
   limited = screen_with(name, value)
   expect exact.contains("4.46:1") and exact.contains("ΔE 0.8") and not exact.contains("terminal")
   expect limited.lines()[1].contains(notice)
+  expect limited.lines()[2..] == exact.lines()[2..]
+}
+
+test "it makes the same offers too" {
+  exact = screen_with("COLORTERM", "truecolor", "nnm")
+  limited = screen_with("TERM", each("xterm-256color", "xterm"), "nnm")
+  expect exact.contains("green #7cbf35") and limited.lines()[1].contains("Approximate")
   expect limited.lines()[2..] == exact.lines()[2..]
 }

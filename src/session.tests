@@ -8,6 +8,8 @@ import unix { FakeTerminal, SignalKind }
 import ./document { Document }
 import ./draft { Draft }
 import ./main as program
+import ./mends
+import ./pair { Pair }
 import ./palette { Palette, Slot }
 
 with Env = FakeEnv { vars: Map(), arguments: ["dusk.txt"] },
@@ -27,6 +29,9 @@ table Step           | keys: Str {
   undo               | "u"
   redo               | "r"
   preview            | "v"
+  offer              | "m"
+  first_offer        | "1"
+  mend_all           | "M"
   enter              | "\r"
   ctrl_s             | "\x13"
   ctrl_c             | "\x03"
@@ -52,7 +57,7 @@ fn file_text(revision: Int, colors: Palette) -> Text {
     + Slot.all.map(slot => "{slot.name} = {colors.get(slot).hex()}\n").join("")
 }
 
-type Question = quit | overwrite | overwrite_and_quit
+type Question = quit | overwrite | overwrite_and_quit | offers
 
 // The draft has its own proofs, so the model uses it for the colors.
 type Model {
@@ -88,12 +93,24 @@ fn Model.follow(edit self, step: Step) {
       (none, :save | :ctrl_s) => _ = @save_or_ask(:overwrite)
       (none, :quit | :ctrl_c) => if has_edits { @question = :quit } else { @exit_code = 0 }
       (none, :darken) => _ = @draft.nudge(@chosen, :lightness, -200)
+      (none, :offer) => if not @offers().is_empty() { @question = :offers }
+      (some(:offers), :first_offer) => {
+        mend = @offers()[0]
+        @draft.tune(mend.slot, mend.tuning)
+        @chosen = mend.slot
+      }
+      (none, :mend_all) => _ = mends.take_harmless(edit @draft)
       (none, :left) => @chosen = @chosen.neighbor(:left)
       (none, :undo) => if @draft.undo() is some(:color(slot)) { @chosen = slot }
       (none, :redo) => if @draft.redo() is some(:color(slot)) { @chosen = slot }
       else => {}
     }
   }
+}
+
+fn Model.offers(self) -> List<mends.Mend> {
+  second: Slot = if @chosen is :background { :foreground } else { @chosen }
+  mends.offers(@draft, Pair { first: :background, second })
 }
 
 // Returns whether the colors were saved.
@@ -224,6 +241,11 @@ test "however the editor is cut short, even at a question, the edits are rescued
 test "saved edits that something else has undone are rescued, unless the user quits" {
   set_time_limit(120s)
   check_session([:darken, :save, :revert_elsewhere, each(Step.all)], each(Cut.all))
+}
+
+test "mended colors are saved, undone and rescued like any others" {
+  set_time_limit(120s)
+  check_session([:offer, :first_offer, each(Step.preview, Step.mend_all), each(Step.all)], :hangup)
 }
 
 test "edits to several colors are all printed, the background's too" {

@@ -97,8 +97,37 @@ fn edit_stall_and_stop() {
   }
 }
 
+fn expect_answer(terminal: net.Conn, edit screen: tui.Pane, keys: Str, text: Str, limit: Duration) {
+  pressed = Clock.monotonic()
+  terminal.add(keys.bytes)
+  wait_for(terminal, edit screen, text)
+  taken = Clock.monotonic() - pressed
+  if taken > limit { panic("{keys} took {taken}") }
+}
+
+// With no file, the editor has the starter. Its red/green is among the slowest to find offers for.
+fn mend_and_close() {
+  child = start()
+  terminal = Exec.stream(child, :input) else panic("it has no terminal")
+  var screen = tui.Pane.new(80, 24, 0)
+  wait_for(terminal, edit screen, "red #e0605a")
+  terminal.add("nn".bytes)
+  wait_for(terminal, edit screen, "red | green")
+  expect_answer(terminal, edit screen, "m", "green #7cbf35", 250ms)
+  expect_answer(terminal, edit screen, "4M", "21 warnings became 11", 2s)
+  Net.close(terminal)
+
+  _ = exec.wait_for_end(child)
+  if not io.read_text("themes/dusk.txt.unsaved").contains("\nbright_cyan = #70eed4\n") {
+    panic("the rescue copy lacks the mends")
+  }
+
+  io.remove("themes/dusk.txt.unsaved")
+}
+
 fn main() {
   io.make_folders("themes")
+  mend_and_close()
   io.save("themes/dusk.txt", "{comments}green = #00ff00  # success\n")
   edit_and_save()
   edit_and_close()
