@@ -31,6 +31,11 @@ pub type App {
   pub readonly price: Price? = none,
 }
   claim if @kept_pair is some(pair) { @selection is none and pair.has(@chosen) }
+  // The offers that are open are true of the colors as they are now.
+  claim if @dialog is some(:offers(offers)) {
+    pair = pair_on_show(@selection, @kept_pair, @chosen)
+    every mend in offers { mends.is_honest(mend, @draft.palette, pair) }
+  }
   // Only an action touches the colors or their history, so undo reaches back past a save.
   claim every pub method except [apply] { @draft == old @draft }
   // Nothing but a finished save makes edits count as saved.
@@ -111,10 +116,20 @@ pub fn App.selected_row(self, ranked: [Warning]) -> Size? {
 
 // Returns the pair to show side by side. Unless one is selected or kept, it's the chosen color and
 // the background.
-pub fn App.compared(self) -> Pair {
-  if @selection is some(selection) { return selection.pair }
-  if @kept_pair is some(pair) { return pair }
-  Pair { first: :background, second: if @chosen is :background { :foreground } else { @chosen } }
+pub fn App.compared(self) -> Pair { pair_on_show(@selection, @kept_pair, @chosen) }
+
+fn pair_on_show(selection: Selection?, kept_pair: Pair?, chosen: Slot) -> Pair {
+  if selection is some(selected) { return selected.pair }
+  if kept_pair is some(pair) { return pair }
+  Pair { first: :background, second: if chosen is :background { :foreground } else { chosen } }
+}
+
+// This leaves out the dialog and the message.
+spec fn App.is_unchanged_from(self, before: App) -> Bool {
+  @draft == before.draft
+    and (@saved, @in_doubt) == (before.saved, before.in_doubt)
+    and (@chosen, @selection, @kept_pair) == (before.chosen, before.selection, before.kept_pair)
+    and (@has_fine_steps, @preview) == (before.has_fine_steps, before.preview)
 }
 
 pub fn App.apply(edit self, action: Action) -> Request? {
@@ -128,6 +143,21 @@ pub fn App.apply(edit self, action: Action) -> Request? {
       slot == old @chosen or @draft.palette.get(slot) == (old @draft).palette.get(slot)
     }
   }
+
+  // An offer's digit gives its color the code that was offered, and chooses it. Opening the offers,
+  // or closing them by any other key, changes nothing.
+  claim if (old @dialog) is some(:offers(offers)) {
+    if action is :take_offer(number) and 1 <= number <= offers.size {
+      mend = offers[number - 1]
+      @draft.palette == (old @draft).palette.with_color(mend.slot, mend.color)
+        and @chosen == mend.slot
+    } else {
+      @is_unchanged_from(old self)
+    }
+  }
+
+  claim if action is :offer_mends { @is_unchanged_from(old self) }
+  claim if action is :take_harmless_mends { @chosen == old @chosen }
 
   // The pair that's side by side stays until the user turns to something else.
   claim @compared() == (old self).compared() or match action {
@@ -206,6 +236,8 @@ pub fn App.apply(edit self, action: Action) -> Request? {
 }
 
 fn App.perform(edit self, action: Action) -> Request? {
+  proved require @dialog is none
+
   match action {
     :move(direction) => {
       @chosen = @chosen.neighbor(direction)
@@ -243,6 +275,8 @@ fn App.perform(edit self, action: Action) -> Request? {
 }
 
 fn App.answer(edit self, dialog: Dialog, action: Action) -> Request? {
+  proved require @dialog is none
+
   match (dialog, action) {
     (:quit, :confirm) => :quit
     (:quit, :save) => :save(Save { palette: @palette(), then_quits: true })
@@ -287,15 +321,21 @@ pub fn App.mark_failed(edit self, message: Str) {
 }
 
 fn App.choose(edit self, slot: Slot) {
+  proved require @dialog is none
+
   if @kept_pair is some(pair) and not pair.has(slot) { @kept_pair = none }
   @chosen = slot
 }
 
 fn App.turn_to(edit self, scope: Scope) {
+  proved require @dialog is none
+
   if scope is :color(slot) { @choose(slot) }
 }
 
 fn App.nudge(edit self, channel: Channel, step: Int) {
+  proved require @dialog is none
+
   if not @draft.nudge(@chosen, channel, step) {
     @message = "The {channel.name} can't go any {if step > 0 { "higher" } else { "lower" }}."
   } else if channel is not :lightness and @draft.tuning(@chosen).lightness is 0 | hsl.full_amount {
@@ -318,6 +358,8 @@ fn App.offer_mends(edit self) {
 }
 
 fn App.take_harmless_mends(edit self) {
+  proved require @dialog is none
+
   before = @warnings().size.with_noun("warning", "warnings")
   changed = mends.take_harmless(edit @draft)
   @message = if changed == 0 {
@@ -329,6 +371,8 @@ fn App.take_harmless_mends(edit self) {
 
 // `step` is 1 for the next warning, and -1 for the one before.
 fn App.select_warning(edit self, step: Int) {
+  proved require @dialog is none
+
   ranked = @warnings()
   if ranked.is_empty() { return @message.add("There are no warnings.") }
 
@@ -361,6 +405,8 @@ fn App.select_warning(edit self, step: Int) {
 }
 
 fn App.switch_sides(edit self) {
+  proved require @dialog is none
+
   pair = @compared()
   if @selection is none { @kept_pair = pair }
   @chosen = if @chosen == pair.first { pair.second } else { pair.first }

@@ -69,11 +69,15 @@ pub fn Draft.nudge(edit self, slot: Slot, channel: Channel, step: Int) -> Bool {
 }
 
 pub fn Draft.tune(edit self, slot: Slot, tuning: Hsl) {
+  claim @palette == (old @palette).with_color(slot, tuning.to_rgb()) and @tuning(slot) == tuning
+
   @record(:one(Change { slot, color: tuning.to_rgb(), tuning }))
 }
 
 // Takes all of another draft's colors, as one edit.
 pub fn Draft.adopt(edit self, other: Draft) {
+  claim @palette == other.palette and every slot: Slot { @tuning(slot) == other.tuning(slot) }
+
   @record(:all(Box.of(Snapshot { palette: other.palette, tunings: other.tunings })))
 }
 
@@ -114,6 +118,12 @@ fn Draft.apply(edit self, step: Edit) -> Edit {
   }
 }
 
+// Returns whether one undo gives back exactly the earlier draft's colors, sliders and history.
+pub fn Draft.undoes_to(self, earlier: Draft, scope: Scope) -> Bool {
+  var draft = copy self
+  draft.undo() == scope and draft == Draft { ..earlier, future: draft.future }
+}
+
 // Undo takes a nudge back exactly. It restores the earlier history too, so further undos go on to
 // take back the nudges before it.
 pub fn undo_reverses_a_nudge(before: Draft, slot: Slot, channel: Channel, step: Int) -> Bool {
@@ -121,7 +131,15 @@ pub fn undo_reverses_a_nudge(before: Draft, slot: Slot, channel: Channel, step: 
 
   var draft = copy before
   if not draft.nudge(slot, channel, step) { return draft == before }
-  draft.undo() == :color(slot) and draft == Draft { ..before, future: draft.future }
+  draft.undoes_to(before, :color(slot))
+}
+
+pub fn undo_reverses_a_mend(before: Draft, slot: Slot, tuning: Hsl) -> Bool {
+  claim result
+
+  var draft = copy before
+  draft.tune(slot, tuning)
+  draft.undoes_to(before, :color(slot))
 }
 
 // Whenever there's something to undo, redo takes that undo back exactly.

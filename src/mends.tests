@@ -2,13 +2,13 @@ import ./plain_mends { Offer }
 import ./screens { colorful_palette }
 
 fn Mend.offer(self) -> Offer {
-  Offer { slot: @slot, hex: @color().hex(), size: @size, cleared: @cleared, harms: @harms }
+  Offer { slot: @slot, hex: @color.hex(), size: @size, cleared: @cleared, harms: @harms }
 }
 
 fn starter_offers(first: Slot, second: Slot) -> List<Text> {
   offers(Draft.new(Palette.starter()), Pair { first, second }).map(mend => {
     harms = mend.harms.map(pair => pair.label()).join(" ")
-    "{mend.slot.name} {mend.color().hex()} {mend.size} {mend.cleared} {harms}"
+    "{mend.slot.name} {mend.color.hex()} {mend.size} {mend.cleared} {harms}"
   })
 }
 
@@ -62,8 +62,8 @@ test "a mend starts from the sliders, which remember a gray's hue" {
   _ = draft.nudge(:blue, :saturation, -10_000)
   pair = Pair { first: :blue, second: :white }
   check_offers(draft, pair)
-  expect offers(draft, pair).map(mend => mend.color())
-    != offers(Draft.new(draft.palette), pair).map(mend => mend.color())
+  expect offers(draft, pair).map(mend => mend.color)
+    != offers(Draft.new(draft.palette), pair).map(mend => mend.color)
 }
 
 test "of several ways to one color, a mend takes the fewest steps" {

@@ -126,6 +126,6 @@ test "an offer does just what it said, to any palette" (seed: u32, row: u8, choi
   expect app.unsaved() == [mend.slot] and not plain_mends.is_warned(after, app.compared())
 
   done = plain_mends.describe(before, after, mend.slot, plain_mends.every_pair())
-  expect (done.hex, done.size, done.cleared) == (mend.color().hex(), mend.size, mend.cleared)
+  expect (done.hex, done.size, done.cleared) == (mend.color.hex(), mend.size, mend.cleared)
   expect done.harms == mend.harms
 }

@@ -2,6 +2,7 @@
 import ./contrast
 import ./difference
 import ./palette { Palette, Slot }
+import ./rgb { Rgb }
 import ./vision { Vision }
 
 // The background is the earliest slot, so it can only be `first`.
@@ -19,6 +20,18 @@ pub fn Measure.text(self, score: Int) -> Text {
     :contrast => "{contrast.text(score)}:1"
     :difference => "ΔE {difference.text(score)}"
   }
+}
+
+fn Measure.score(self, one: Rgb, other: Rgb, vision: Vision) -> Int {
+  match self {
+    :contrast => contrast.ratio(vision.sees(one), vision.sees(other))
+    :difference => difference.between(vision.sees(one), vision.sees(other))
+  }
+}
+
+// It's never none, but only a call with an optional result always has a value in a proof.
+fn Measure.worst(self, one: Rgb, other: Rgb) -> Int? {
+  Vision.all.map(vision => @score(one, other, vision)).min()
 }
 
 pub fn Pair.has(self, slot: Slot) -> Bool { slot == @first or slot == @second }
@@ -43,11 +56,7 @@ pub fn Pair.score(self, palette: Palette, vision: Vision) -> Int {
     }
   }
 
-  (first, second) = (vision.sees(palette.get(@first)), vision.sees(palette.get(@second)))
-  match @measure() {
-    :contrast => contrast.ratio(first, second)
-    :difference => difference.between(first, second)
-  }
+  @measure().score(palette.get(@first), palette.get(@second), vision)
 }
 
 pub fn Pair.troubles(self, palette: Palette, vision: Vision) -> Bool {
@@ -56,6 +65,24 @@ pub fn Pair.troubles(self, palette: Palette, vision: Vision) -> Bool {
 
   @score(palette, vision) < @measure().passing
 }
+
+// Returns the worst score of a pair that's warned, or else the score that just passes. So an edit
+// harms a pair just when this falls.
+pub fn Pair.standing(self, palette: Palette) -> Int {
+  claim result <= @measure().passing and every vision: Vision { result <= @score(palette, vision) }
+  claim result == @measure().passing or any vision: Vision { result == @score(palette, vision) }
+  claim result == min(@worst(palette), @measure().passing)
+  claim @is_warned(palette) == any vision: Vision { @troubles(palette, vision) }
+
+  worst = @measure().worst(palette.get(@first), palette.get(@second))
+  min(worst else panic("there's more than one vision"), @measure().passing)
+}
+
+pub spec fn Pair.worst(self, palette: Palette) -> Int {
+  @measure().worst(palette.get(@first), palette.get(@second)) else 0
+}
+
+pub spec fn Pair.is_warned(self, palette: Palette) -> Bool { @worst(palette) < @measure().passing }
 
 // Returns whether palettes commonly make these two alike on purpose. That's so of a color and its
 // bright version, and of the black or white that usually matches the background or the foreground.

@@ -55,6 +55,10 @@ pub fn Palette.starter() -> Palette {
 pub fn Palette.get(self, slot: Slot) -> Rgb { @colors[Int(slot)] }
 
 pub fn Palette.with_color(self, slot: Slot, color: Rgb) -> Palette {
+  claim every other: Slot {
+    result.get(other) == if other == slot { color } else { @get(other) }
+  }
+
   var changed = copy self
   changed.colors[Int(slot)] = color
   changed

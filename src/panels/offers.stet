@@ -24,7 +24,7 @@ pub fn show(app: App, offers: [Mend]) {
 
 fn heading(number: Int, mend: Mend) -> Text {
   "{number}".pad_end(indent)
-    + "{mend.slot.name} {mend.color().hex()}  size {difference.text(mend.size)}  "
+    + "{mend.slot.name} {mend.color.hex()}  size {difference.text(mend.size)}  "
     + "clears {mend.cleared.with_noun("warning", "warnings")}"
 }
 
@@ -40,7 +40,7 @@ fn harms(mend: Mend, width: Int) -> Text {
 }
 
 fn draw_colors(edit frame: Frame, app: App, mend: Mend, row: Int) {
-  mended = app.palette().with_color(mend.slot, mend.color())
+  mended = app.palette().with_color(mend.slot, mend.color)
   half = (frame.columns - indent) / 2
   for (column, caption, palette) in [
     (indent, "old", app.palette()),
