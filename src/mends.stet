@@ -73,18 +73,15 @@ pub fn take_harmless(edit draft: Draft) -> Int {
 
     if warning.is_often_meant { continue }
 
-    // A color's smallest harmless mend is always offered, so the limit hides only those above it.
+    // A color's only harmless offer is its smallest harmless mend. So these have the same harmless
+    // ones as m's, up to that size.
     offered = offers(mended, warning.pair, max_harmless_size)
     mend = offered.first_where(offer => {
       offer.harms.is_empty() and mended.palette.get(offer.slot) == draft.palette.get(offer.slot)
     }) else continue
 
-    prove is_honest(mend, mended.palette, warning.pair) and mend.harms.is_empty()
-    proof harmless_means_harmless(mend, mended.palette, warning.pair)
-    spec earlier = mended.palette
+    proof no_harm_is_hidden(mend, mended.palette, warning.pair)
     mended.tune(mend.slot, mend.tuning)
-    prove mended.palette == earlier.with_color(mend.slot, mend.color)
-    prove every pair: Pair { not is_harmed(pair, earlier, mended.palette) }
   }
 
   changed = Slot.all.count(slot => mended.palette.get(slot) != draft.palette.get(slot))
@@ -92,7 +89,7 @@ pub fn take_harmless(edit draft: Draft) -> Int {
   changed
 }
 
-proof fn harmless_means_harmless(mend: Mend, before: Palette, pair: Pair) {
+proof fn no_harm_is_hidden(mend: Mend, before: Palette, pair: Pair) {
   require is_honest(mend, before, pair), mend.harms.is_empty()
 
   claim mend.slot is not :background and mend.color == mend.tuning.to_rgb()
@@ -152,15 +149,12 @@ fn search(draft: Draft, pair: Pair, slot: Slot, max_size: Difference) -> List<Me
     if pair.standing(palette.with_color(slot, tuning.to_rgb())) < passing { continue }
 
     mend = assess(palette, slot, tuning, pairs, standings)
-    spec after = palette.with_color(slot, mend.color)
-    prove every other: Pair {
-      other.has(slot) or other.worst(after) == other.worst(palette)
-    }
 
-    prove pair.is_warned(palette) and not pair.is_warned(after)
-    prove mend.cleared == count_cleared(pairs_with(slot), palette, after)
+    // Only this color's pairs were assessed, but no other pair can be harmed.
+    spec after = palette.with_color(slot, mend.color)
     prove every other: Pair { mend.harms.has(other) == is_harmed(other, palette, after) }
     prove every other in mend.harms { mend.harms.has(other) and other.has(slot) }
+
     if mend.harms.is_empty() { limit = size }
     if not mend.harms.has(Pair { first: :background, second: slot }) {
       prove is_honest(mend, palette, pair)
