@@ -1,5 +1,5 @@
 import ./plain_mends { Offer }
-import ./screens { colorful_palette }
+import ./screens { clear_palette, colorful_palette }
 
 fn Mend.offer(self) -> Offer {
   Offer { slot: @slot, hex: @color.hex(), size: @size, cleared: @cleared, harms: @harms }
@@ -76,6 +76,23 @@ test "of several ways to one color, a mend takes the fewest steps" {
 
   expect offers(draft, Pair { first: :background, second: :bright_white }).map(mend => mend.tuning)
     == [Hsl { hue: 0, saturation: 0, lightness: 10_000 }]
+}
+
+test "M takes a mend of size 12.0, but not one of 12.1" {
+  set_time_limit(120s)
+  var sizes = Set<Int>()
+  for shade in 0..200 {
+    faint = Rgb { red: 0x4a, green: u8(0x54 + shade / 10), blue: u8(0x60 + shade % 10) }
+    var draft = Draft.new(clear_palette().with_color(:bright_black, faint))
+    if warnings.rank(draft.palette).size != 1 { continue }
+
+    offered = offers(draft, Pair { first: :background, second: :bright_black })
+    mend = offered.first_where(offer => offer.harms.is_empty()) else continue
+    expect (take_harmless(edit draft) == 1) == (mend.size <= 120)
+    sizes.add(mend.size)
+  }
+
+  expect sizes.keys().filter(size => 120 <= size <= 121).sorted() == [120, 121]
 }
 
 // The model takes seconds for a palette, so it gets only a few.
