@@ -20,6 +20,8 @@ describe the real colors.
 | `v`, `V` | Preview the next or previous kind of vision |
 | `n`, `p` | Select the next or previous warning, and see its colors side by side |
 | `x`, Esc | Choose the pair's other color, or deselect the warning |
+| `m` | Offer mends for the pair on show. An offer's digit takes it |
+| `M` | Take the small mends that harm no pair, as one edit |
 | `u`, `r` | Undo, redo |
 | `w`, `q`, `?` | Save, quit, help |
 
@@ -52,6 +54,19 @@ whichever is being previewed. `red/green ΔE 1.2 green-blind +2` would mean that
 worst, and that two more kinds have trouble. The simulations are those of Machado, Oliveira and
 Fernandes (2009). They're approximate, the blue-blind one most of all.
 
+## Mends
+A **mend** changes one color of a warned pair, never the background, so that the pair passes for
+every vision. It stays within 3 coarse steps of that color's hue, 4 of its saturation and 10 of its
+lightness. Its **size** is the ΔE from the old color to the new. It **harms** a pair that ends up
+warned with a lower worst score than before, and it may not harm the color's pair with the background.
+
+`m` offers each color's mend that harms the fewest pairs, and its smallest. `M` goes once through the
+warnings that aren't dimmed, and takes each one's first offer that harms nothing, has a size of 12.0
+or less, and is for a color that it hasn't yet changed.
+
+When a nudge, a taken offer, an undo or a redo changes which pairs are warned, the message counts the
+warnings that were cleared, and names the new ones.
+
 ## What's proved
 The proofs stop at the editor's state. In the table of keys, only y says yes, and every key but
 Ctrl-L and Ctrl-Z has an action. The rest of the way from a key to its action, and what's
@@ -63,10 +78,19 @@ drawn, are only tested.
   The formulas for contrast, ΔE and the simulations are only tested.
 - **Their order.** The worst comes first, and those marked as often meant come last. Which pairs get
   that mark is only tested.
-- **Edits.** Only a nudge, an undo or a redo changes a color, and a nudge changes only the chosen
-  one. Undo takes a nudge back exactly, and redo takes an undo back exactly. A color's hue,
-  saturation and lightness never fall out of step with it. The conversion between them, and the
-  sizes of the steps, are only tested.
+- **Edits.** Only a nudge, a mend, an undo or a redo changes a color, and a nudge changes only the
+  chosen one. Undo takes a nudge or a mend back exactly, and redo takes an undo back exactly. A
+  color's hue, saturation and lightness never fall out of step with it. The conversion between them,
+  and the sizes of the steps, are only tested.
+- **Offers.** Taking an offer gives its color the code that was offered, chooses it, changes no other
+  and keeps the pair on show. That pair then passes for every vision, the size and the harms are just
+  as offered, and no pair with the background is harmed. Opening or closing the offers changes no
+  color, choice or history, and the preview makes no difference to them. That a mend is found if
+  there is one, that it's within reach, which ones are offered and in what order, and that no cleared
+  warning is counted twice, are only tested.
+- **`M`.** It harms no pair, and changes neither the background, the choice of color nor the pair on
+  show. One undo takes all of it back exactly, and if no color changed, it isn't an edit. Which mends
+  it takes is only tested.
 - **The pair on show.** With no warning selected, x keeps the pair and chooses its other color. That
   pair stays until an arrow, a warning, or an undo or redo of a third color.
 - **Saving.** The colors that are handed to the file are the real ones. The preview makes no
@@ -97,6 +121,10 @@ drawn, are only tested.
 - With random palettes, the screen's warnings and scores match a plain model, and a preview changes
   each color that's drawn and none of the numbers. The numbers, and the colors that are saved, are
   the same on terminals with fewer colors.
+- The offers match a plain search of every color within reach, for the starter and for random
+  palettes, and so do `M`'s mends for three palettes. The offers are the same on terminals with fewer
+  colors. On the starter, `m` answers for red/green within a quarter of a second, and `M` within two.
+- The message's count of cleared and new warnings, and their names, match a plain model.
 - What's saved opens as the same colors, and keeps the rest of the file. A failing disk or a power
   cut leaves the old file or the new one, and two editors don't overwrite each other unasked. A
   save that failed isn't taken for someone else's change, and one that's kept waiting gives up after
