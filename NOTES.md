@@ -41,8 +41,8 @@
 - Ctrl-L and Ctrl-Z redraw and suspend, and leave the offers or a question open.
 - A selected pair stays side by side until Esc or another warning, even once it's been mended.
 - With no warning selected, x keeps the pair on show, and switches between its colors. That lasts
-  until an arrow, a warning, or an undo or redo of a third color. Otherwise the chosen color is
-  beside the background, and the background is beside the foreground.
+  until an arrow, a warning, or an undo or redo that chooses a third color. Otherwise the chosen
+  color is beside the background, and the background is beside the foreground.
 - A short screen cuts off the panels from the bottom, and keeps the message. The warnings need 18 rows.
 - A file with an unknown name, a repeated name or a color that isn't #rrggbb is refused with its line
   number, and exit code 1.

@@ -92,7 +92,7 @@ drawn, are only tested.
   show. One undo takes all of it back exactly, and if no color changed, it isn't an edit. Which mends
   it takes is only tested.
 - **The pair on show.** With no warning selected, x keeps the pair and chooses its other color. That
-  pair stays until an arrow, a warning, or an undo or redo of a third color.
+  pair stays until an arrow, a warning, or an undo or redo that chooses a third color.
 - **Saving.** The colors that are handed to the file are the real ones. The preview makes no
   difference to them, or to what any action does to the palette. Turning them into text, and reading
   that back, are only tested. A save that's asked for is tried, and one that fails either asks to
