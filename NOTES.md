@@ -1,8 +1,9 @@
 # Notes
 
 ## Open questions
-- **Should Ctrl-C only close the offers?** Any other key is meant to. With nothing unsaved, Ctrl-C
-  ends the editor, as it does at the help. With unsaved edits, it only closes the offers.
+- **Where should the theme go if its name is the palette's own?** That's so for a palette called
+  dusk.conf, or if a symbolic link makes dusk.txt and dusk.conf one file. Exporting would put a theme
+  in the palette's place, against rule 9, so `e` says "Not exported: " and writes nothing.
 
 ## Rules that must always hold
 1. If any simulated reader would struggle with a pair, I'm warned, whichever simulation is showing.
@@ -19,6 +20,9 @@
 11. `M` never harms a pair, and one undo takes all of it back exactly.
 12. Looking at offers changes nothing, and neither the preview nor my terminal changes which mends I
     get.
+13. An exported theme has exactly the 18 colors that I had when I pressed `e`, each under kitty's name
+    for it.
+14. Kitty never finds half a theme, even if an export fails or is cut short.
 
 ## Other rules
 - Total color blindness isn't simulated. It makes equally bright hues look alike, against rule 2.
@@ -39,6 +43,9 @@
 - An offer names the pairs that it harms in the order of the swatches.
 - An edit's price gives both counts, even if one is 0. Those counts, and `M`'s, include dimmed pairs.
 - Ctrl-L and Ctrl-Z redraw and suspend, and leave the offers or a question open.
+- At the offers or the help, Ctrl-C ends the editor if nothing is unsaved, and otherwise closes them.
+- The line of keys has two spaces between its entries. It leaves out undo under 88 columns, and has
+  only save, help and quit under 80.
 - A selected pair stays side by side until Esc or another warning, even once it's been mended.
 - With no warning selected, x keeps the pair on show, and switches between its colors. That lasts
   until an arrow, a warning, or an undo or redo that chooses a third color. Otherwise the chosen
@@ -63,3 +70,9 @@
   has a new file's permissions. Names such as .unsaved1 and .unsaved07 aren't taken for copies.
 - SIGKILL and the signals of a crash, such as SIGABRT, leave no copy. If the terminal has stopped
   taking output, other signals end the editor, and leave the copy, once it catches up or closes.
+- An export isn't a save. Whether it succeeds or fails, the same colors count as unsaved.
+- An export's message names the theme without its folder, and names a link and not its target.
+- An export that fails may still have replaced the theme, with a whole one. Other hard links to a
+  theme keep the old text, even if one of them is the palette.
+- A theme can't take the place of a palette that's yet to be saved, either. While neither file exists,
+  names that differ only in ASCII case count as one, as on a Mac. So save a new dusk.CONF first.
