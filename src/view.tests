@@ -190,6 +190,19 @@ test "the keys are on show, and ? explains them until the next key" {
   expect screen_after("?z") == screen_after("")
 }
 
+test "the line of keys has two spaces between its entries, and undo only where that fits" {
+  columns = each(40, 79, 80, 87, 88, 89, 200)
+  first = if columns >= 80 {
+    "←↑↓→ color  h s l nudge  v vision  n p warnings  m mend  "
+  } else {
+    ""
+  }
+
+  undo = if columns >= 88 { "u undo  " } else { "" }
+  expect frame_after("", (columns, 24)).text().lines()[23].trim_end()
+    == " {first}{undo}w save  ? help  q quit"
+}
+
 test "a small screen still shows the pair, as its worst visions see it" {
   frame = frame_after("nn", size: (56, 20))
   expect frame.text().contains("ΔE 1.2 !") and not frame.text().contains("blue-blind")

@@ -31,12 +31,13 @@ const all_keys = [
 
 // A narrow screen keeps the last ones, since ? leads to the rest.
 pub fn key_line(columns: Size) {
-  // All of them fit 80 columns, but only with single spaces.
-  gap = if 80 <= columns < 89 { "" } else { " " }
   var runs = List<Run>()
   for (keys, job) in reminders[if columns < 80 { 6 } else { 0 }..] {
+    // All of them take 88 columns, or 80 without undo.
+    if job == "undo" and columns < 88 { continue }
+    if not runs.is_empty() { runs.push(Run { text: " " }) }
     runs.push(Run { text: " {keys}", style: Style { bold: true } })
-    runs.push(Run { text: " {job}{gap}" })
+    runs.push(Run { text: " {job}" })
   }
 
   ui.styled_text(runs, wraps: false)
