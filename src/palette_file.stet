@@ -30,7 +30,7 @@ pub fn PaletteFile.open(path: Path) -> PaletteFile {
 }
 
 // Fails if a new file at `path` would have no folder to go in.
-fn check_folder(path: Path) {
+pub fn check_folder(path: Path) {
   // A save follows a link, so it's the folder at the other end that counts.
   target = file_details.resolve_link(path) catch io.Error { reason: :denied, .. } {
     // That's what a link into a missing folder gives, and it wouldn't tell the user what to mend.

@@ -1,0 +1,73 @@
+// The palette's theme for the kitty terminal. It's beside the palette and is named after it, so
+// dusk.txt has dusk.conf.
+import file_details
+import io
+import system { Setting }
+import ./palette { Palette, Slot }
+import ./palette_file
+
+// `path` is none if the palette's name can't be given an extension.
+pub type Theme { path: Path?, palette_path: Path }
+
+pub data WouldReplacePalette {}
+
+// These are kitty's color0 to color15.
+const numbered: [Slot; 16] = [
+  :black,
+  :red,
+  :green,
+  :yellow,
+  :blue,
+  :magenta,
+  :cyan,
+  :white,
+  :bright_black,
+  :bright_red,
+  :bright_green,
+  :bright_yellow,
+  :bright_blue,
+  :bright_magenta,
+  :bright_cyan,
+  :bright_white,
+]
+
+fn text_of(palette: Palette) -> Text {
+  var text = "background {palette.get(:background).hex()}\n"
+  text.add("foreground {palette.get(:foreground).hex()}\n")
+  for number, slot in numbered { text.add("color{number} {palette.get(slot).hex()}\n") }
+  text
+}
+
+pub fn Theme.beside(palette: Setting) -> Theme {
+  path: Path? = if palette.with_extension("conf") is some(name) { "{name}" } else { none }
+  Theme { path, palette_path: "{palette}" }
+}
+
+// Replaces the theme in one step, and returns its name without its folder.
+pub fn Theme.export(self, palette: Palette) -> Text {
+  path = @path else fail io.error(@palette_path, :invalid)
+  if io.stat(path) is none { palette_file.check_folder(path) }
+  if would_replace(path, @palette_path) { fail WouldReplacePalette {} }
+
+  io.save(path, text_of(palette))
+  shown = path.display()
+  (before, after) = shown.cut_last('/')
+  after else before
+}
+
+// Returns whether saving to `path` would change what's at `other`. Neither has to exist yet.
+fn would_replace(path: Path, other: Path) -> Bool {
+  if file_details.metadata(path, follow: true) is some(file) {
+    if not io.is_same_file(path, other) { return false }
+    if file.links == 1 { return true }
+  } else if io.stat(other) is not none {
+    return false
+  }
+
+  // There's no file yet, or it has several hard links and only one is replaced, so the names
+  // decide. A disk may ignore their case.
+  (first, second) = (file_details.resolve_link(path), file_details.resolve_link(other))
+  (first.name(), second.name()) is (some(first_name), some(second_name))
+    and first_name.bytes.equals_no_case_ascii(second_name.bytes)
+    and io.is_same_file(first.parent() else ".", second.parent() else ".")
+}

@@ -1,0 +1,183 @@
+import system { FakeDisk }
+import tasks
+import ./rgb { Rgb }
+
+with Fs, Disk, FileInfo, FileControl = FakeDisk.new()
+
+const starter = Palette.starter()
+const dusk = "red = #cc3333\n"
+const old_theme = "color1 #ff0000\n"
+
+fn export_from(name: Setting) -> Text { Theme.beside(name).export(starter) }
+
+// Returns the color that kitty means by this name.
+fn slot_named(name: Str) -> Slot? {
+  digits = name.strip_prefix("color") else return Slot.from_name(name)
+  number = try digits.parse_digits(10)
+  hue = ["black", "red", "green", "yellow", "blue", "magenta", "cyan", "white"][number % 8]
+  Slot.from_name(if number < 8 { "{hue}" } else { "bright_{hue}" })
+}
+
+test "a theme reads back as just the 18 colors that were last exported" (
+  first: Palette,
+  second: Palette,
+) {
+  for palette in [first, second] {
+    _ = Theme.beside("dusk.txt").export(palette)
+    lines = io.read_text("dusk.conf").lines()
+    var given = Set<Slot>()
+    for line in lines {
+      (name, some(code)) = line.cut(' ') else panic("a line has no color")
+      slot = slot_named(name) else panic("kitty has no such name")
+      expect Rgb.from_hex(code) == palette.get(slot) and code == code.lower_ascii()
+      given.add(slot)
+    }
+
+    expect lines.size == 18 and given.size == 18
+  }
+}
+
+test ".conf takes the place of the last extension" {
+  (opened, folder, name): (Setting, Str, Str) = each(
+    ("dusk.txt", "", "dusk.conf"),
+    ("dusk.v2.txt", "", "dusk.v2.conf"),
+    ("dusk", "", "dusk.conf"),
+    ("dusk.", "", "dusk.conf"),
+    (".dusk", "", ".dusk.conf"),
+    (".dusk.txt", "", ".dusk.conf"),
+    ("..dusk", "", "..conf"),
+    (".conf", "", ".conf.conf"),
+    ("dusk.txt.unsaved", "", "dusk.txt.conf"),
+    ("my.themes/dusk", "my.themes/", "dusk.conf"),
+    ("my.themes/.dusk", "my.themes/", ".dusk.conf"),
+    ("./my.themes/../après midi.txt", "", "après midi.conf"),
+  )
+
+  io.make_folders("my.themes")
+  expect export_from(opened) == name and Fs.files.keys() == ["{folder}{name}"]
+}
+
+test "a theme that's a link is followed and kept, even if it leads to nothing yet" {
+  io.make_folders("kitty")
+  if each(true, false) { io.save("kitty/current.conf", old_theme) }
+  file_details.make_symlink("kitty/current.conf", "dusk.conf")
+  expect export_from("dusk.txt") == "dusk.conf"
+  expect file_details.link_target("dusk.conf") == "kitty/current.conf".bytes
+  expect io.read_text("kitty/current.conf") == text_of(starter)
+}
+
+test "a link into a missing folder is reported as missing, and no folder is made" {
+  file_details.make_symlink("kitty/current.conf", "dusk.conf")
+  expect export_from("dusk.txt") fails io.Error { reason: :missing, .. }
+  expect io.list_names(".") == ["dusk.conf"]
+}
+
+test "a palette that's a link has its theme beside the link" {
+  io.make_folders("themes")
+  if each(true, false) { io.save("themes/dusk.conf", dusk) }
+  before = io.stat("themes/dusk.conf")
+  file_details.make_symlink("themes/dusk.conf", "dusk.txt")
+  expect export_from("dusk.txt") == "dusk.conf" and io.read_text("dusk.conf") == text_of(starter)
+  expect io.stat("themes/dusk.conf") == before
+}
+
+test "a theme never takes the palette's place, even if that's yet to be saved" {
+  (opened, links): (Setting, List<(Path, Path)>) = each(
+    ("dusk.conf", []),
+    ("themes/dusk.conf", []),
+    ("dusk.txt", [("dusk.conf", "dusk.txt")]),
+    ("dusk.txt", [("dusk.txt", "dusk.conf")]),
+    ("dusk.txt", [("dusk.conf", "themes/../dusk.txt")]),
+    ("dusk.txt", [("dusk.conf", "themes/next"), ("themes/next", "../dusk.txt")]),
+    ("dusk.txt", [("dusk.txt", "themes/both"), ("dusk.conf", "alias/both"), ("alias", "themes")]),
+  )
+
+  io.make_folders("themes")
+  for (link, target) in links { file_details.make_symlink(target, link) }
+  hard_links = each(0..=2)
+  if hard_links > 0 { io.save("{opened}", dusk) }
+  if hard_links > 1 {
+    file_details.make_hard_link(file_details.resolve_link("{opened}"), "backup")
+  }
+
+  changes = Fs.changes_tried
+  expect export_from(opened) fails WouldReplacePalette {}
+  expect Fs.changes_tried == changes
+}
+
+test "nor does it on a disk that ignores case" {
+  Fs.ignores_case = true
+  if each(true, false) { io.save("dusk.CONF", dusk) }
+  expect export_from("dusk.CONF") fails WouldReplacePalette {}
+}
+
+test "on other disks, a palette in dusk.CONF has a theme of its own" {
+  io.save("dusk.CONF", dusk)
+  for _ in 0..2 { expect export_from("dusk.CONF") == "dusk.conf" }
+  expect io.read_text("dusk.CONF") == dusk
+}
+
+test "a theme that's a hard link to the palette is replaced, and the palette isn't" {
+  io.save("dusk.txt", dusk)
+  file_details.make_hard_link("dusk.txt", "dusk.conf")
+  _ = export_from("dusk.txt")
+  expect io.read_text("dusk.conf") == text_of(starter) and io.read_text("dusk.txt") == dusk
+}
+
+// Sets up no theme, an old one or a link to an old one, and returns what kitty would find.
+fn any_earlier_theme() -> Text? {
+  io.make_folders("kitty")
+  if each(true, false) { file_details.make_symlink("kitty/current.conf", "dusk.conf") }
+  io.sync(".")
+  if each(true, false) { io.save("dusk.conf", old_theme) }
+  found_by_kitty()
+}
+
+fn found_by_kitty() -> Text? {
+  io.read_text("dusk.conf") catch io.Error { reason: :missing, .. } { return none }
+}
+
+fn exports() -> Bool {
+  _ = export_from("dusk.txt") catch _ { return false }
+  true
+}
+
+test "whatever fails during an export, the theme is the old one or the new one" {
+  before = any_earlier_theme()
+  is_exported = simulate(() => exports())
+  expect found_by_kitty() == text_of(starter) or (not is_exported and found_by_kitty() == before)
+}
+
+test "so it is after a power cut" {
+  set_time_limit(120s)
+  before = any_earlier_theme()
+  Disk.power_loss_after = each(0..12)
+  is_exported = exports()
+  Disk.restart(each(0..10))
+  expect found_by_kitty() == text_of(starter) or (not is_exported and found_by_kitty() == before)
+}
+
+test "a disk with room for half a theme is left as it was" {
+  _ = any_earlier_theme()
+  before = copy Fs.files
+  Fs.free_bytes = text_of(starter).size / 2
+  expect export_from("dusk.txt") fails io.Error { reason: :full, .. }
+  expect Fs.files == before
+}
+
+test "while several editors export at once, the theme is always one of theirs or the old one" {
+  io.save("dusk.conf", old_theme)
+  palettes = List.filled_by(3, editor => starter.with_color(:red, Rgb(u32(editor))))
+  texts = palettes.map(palette => text_of(palette))
+  always(
+    () => (texts + [old_theme]).any(text => Fs.files["dusk.conf"] == text.bytes),
+    () => {
+      _ = simulate(
+        only: [],
+        () => tasks.map_index(3, editor => Theme.beside("dusk.txt").export(palettes[editor])),
+      )
+    },
+  )
+
+  expect texts.has(io.read_text("dusk.conf")) and io.list_names(".") == ["dusk.conf"]
+}
