@@ -23,6 +23,7 @@ describe the real colors.
 | `m` | Offer mends for the pair on show. An offer's digit takes it |
 | `M` | Take the small mends that harm no pair, as one edit |
 | `u`, `r` | Undo, redo |
+| `e` | Export a theme for kitty |
 | `w`, `q`, `?` | Save, quit, help |
 
 ## The file

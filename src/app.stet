@@ -65,6 +65,7 @@ pub type Action =
   | undo
   | redo
   | save
+  | export
   | quit
   | interrupt
   | help
@@ -75,7 +76,7 @@ pub type Action =
 pub type Dialog = help | offers(List<Mend>) | quit | overwrite(then_quits: Bool)
 
 // What the app asks of the world outside it.
-pub type Request = save(Save) | quit | interrupt
+pub type Request = save(Save) | export(Palette) | quit | interrupt
 pub data Save { palette: Palette, overwrites: Bool = false, then_quits: Bool = false }
 
 pub fn App.new(palette: Palette, file_name: Str, greeting: Str = "") -> App {
@@ -265,6 +266,7 @@ fn App.perform(edit self, action: Action) -> Request? {
       @message = "Nothing to redo."
     }
     :save => return :save(Save { palette: @palette() })
+    :export => return :export(@palette())
     :quit => if @unsaved().is_empty() { return :quit } else { @dialog = :quit }
     :interrupt => @dialog = :quit
     :help => @dialog = :help
@@ -319,6 +321,9 @@ pub fn App.mark_failed(edit self, message: Str) {
   @in_doubt = @unsaved()
   @message = message
 }
+
+// Shows a message, and changes nothing else.
+pub fn App.tell(edit self, message: Str) { @message = message }
 
 fn App.choose(edit self, slot: Slot) {
   proved require @dialog is none

@@ -32,6 +32,7 @@ pub table action_for(key: tui.Key, mods: tui.Mods) -> Action? {
   :char('U') or :char('r') | :plain => :redo
   :char('w')               | :plain => :save
   :char('s')               | :ctrl  => :save
+  :char('e')               | :plain => :export
   :char('q')               | :plain => :quit
   :char('c')               | :ctrl  => :interrupt
   :char('?')               | :plain => :help

@@ -13,8 +13,10 @@ import unix { SignalKind }
 import extra/term_ui as ui
 import ./app { App, Request }
 import ./document
+import ./palette { Palette }
 import ./palette_file { PaletteFile }
 import ./rescue { Copies }
+import ./theme { Theme }
 import ./view
 
 // Tunes a terminal color palette, and warns of pairs that are hard to read or easy to confuse.
@@ -25,13 +27,14 @@ data Options {
 Options is cli.Cli { file as "FILE" }
 
 // The limits in package.stet can't name what's beside a file, so it's this claim, with those on the
-// functions that it lists, that keeps the program to the palette and its copies.
+// functions that it lists, that keeps the program to the palette, its copies and its theme.
 claim never uses files except [
   PaletteFile.open,
   PaletteFile.save,
   PaletteFile.lacks,
   Copies.latest,
   Copies.add,
+  Theme.export,
 ]
 
 claim never uses Copies.add except [State.leave_unsaved]
@@ -61,6 +64,7 @@ type State {
   app: App,
   file: PaletteFile,
   copies: Copies,
+  theme: Theme,
   // This is set when the user ends the editor. If it ends without one, it was cut short.
   exit_code: u8? = none,
 }
@@ -81,7 +85,12 @@ fn open(name: Setting) -> State {
   copies = Copies.beside(name)
   notice = if copies.latest() is some(latest) { "{latest} holds unsaved edits. " } else { "" }
   message = (notice + greeting).trim_end()
-  State { app: App.new(file.document.palette(), path.display(), message), file, copies }
+  State {
+    app: App.new(file.document.palette(), path.display(), message),
+    file,
+    copies,
+    theme: Theme.beside(name),
+  }
 }
 
 fn State.carry_out(edit self, request: Request) {
@@ -125,7 +134,13 @@ fn State.carry_out(edit self, request: Request) {
   claim if ui.quit called { @exit_code is not none } else { @exit_code == old @exit_code }
   claim @app.draft == old @app.draft
 
-  :save(save) = request else return @end(if request is :quit { 0 } else { interrupted_code })
+  save = match request {
+    :save(save) => save
+    :export(palette) => return @export(palette)
+    :quit => return @end(0)
+    :interrupt => return @end(interrupted_code)
+  }
+
   @file.save(save.palette, save.overwrites) catch e {
     return match e {
       palette_file.ChangedElsewhere(_) => @app.ask_to_overwrite(save.then_quits)
@@ -135,6 +150,17 @@ fn State.carry_out(edit self, request: Request) {
 
   @app.mark_saved(save.palette)
   if save.then_quits { @end(0) }
+}
+
+fn State.export(edit self, palette: Palette) {
+  name = @theme.export(palette) catch e {
+    return match e {
+      theme.WouldReplacePalette(_) => @app.tell("Not exported: it would replace the palette")
+      io.Error(error) => @app.tell("Not exported: {error.reason}")
+    }
+  }
+
+  @app.tell("Exported {name}.")
 }
 
 fn State.end(edit self, exit_code: u8) {

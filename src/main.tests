@@ -5,7 +5,6 @@ import system { FakeDisk, FakeEnv, FakeLog, FakeStdin, FakeStdout }
 import tasks
 import unix { FakeTerminal, SignalKind }
 import extra/tui
-import ./palette { Palette }
 import ./screens
 
 with Env = FakeEnv { vars: Map(), arguments: ["dusk.txt"] },

@@ -190,6 +190,13 @@ test "the keys are on show, and ? explains them until the next key" {
   expect screen_after("?z") == screen_after("")
 }
 
+test "the help has e, and all of it fits 80 by 24" {
+  lines = screen_after("?").lines()
+  expect lines.any(line => line.contains("e       export a theme for kitty"))
+  expect lines[1].contains("╭ Help ") and lines[21].contains("approximate.")
+  expect lines[22].trim().starts_with("╰─")
+}
+
 test "the line of keys has two spaces between its entries, and undo only where that fits" {
   columns = each(40, 79, 80, 87, 88, 89, 200)
   first = if columns >= 80 {
@@ -241,7 +248,7 @@ test "any keys can be pressed, with any palette, on a screen of any size" (
 ) {
   set_time_limit(120s)
   strokes =
-    ["\x1b[D", right, down, "\x1b"] + "hHsSlLfvVnpxmM12urwqy?z".char_list().map(key => "{key}")
+    ["\x1b[D", right, down, "\x1b"] + "hHsSlLfvVnpxmM12urweqy?z".char_list().map(key => "{key}")
   var app = App.new(palette, "dusk.txt"), session = ui.Session.new((columns, rows % 64))
   for choice in choices {
     session.send_keys(strokes[choice % strokes.size])

@@ -26,6 +26,7 @@ const all_keys = [
   ("m", "offer mends for the pair on show"),
   ("M", "take the small mends that harm no pair"),
   ("u r", "undo, redo"),
+  ("e", "export a theme for kitty"),
   ("w q", "save, quit"),
 ]
 

@@ -1,0 +1,199 @@
+// Presses e in the real main, on a fake terminal. Names, links and faults are in theme.tests.
+import file_details
+import io
+import sockets { FakeSignals }
+import system { FakeDisk, FakeEnv, FakeLog, FakeStdin, FakeStdout }
+import tasks
+import unix { FakeTerminal }
+import extra/tui
+import ./document { Document }
+import ./main as program
+import ./palette { Palette }
+import ./screens
+
+with Env = FakeEnv { vars: Map(), arguments: ["dusk.txt"] },
+  Fs, Disk, FileInfo, FileControl = disk_with_starter(),
+  Log = FakeLog.new(),
+  Signals = FakeSignals.new(),
+  Stdin = FakeStdin { input: [], stays_open: true },
+  Stdout, Console = FakeStdout.new(),
+  Terminal = FakeTerminal.new()
+
+const starter_file = Document.parse("").text_with(Palette.starter())
+
+const starter_theme = """
+  background #1b1e24
+  foreground #d8dbe0
+  color0 #2e333d
+  color1 #e0605a
+  color2 #6fa04a
+  color3 #d9b04c
+  color4 #5a8fe0
+  color5 #b977c9
+  color6 #3fb0ac
+  color7 #c4c8cf
+  color8 #69707d
+  color9 #ff8a80
+  color10 #9bd670
+  color11 #ffe48a
+  color12 #8ab8ff
+  color13 #e6a3f0
+  color14 #74e0dc
+  color15 #ffffff
+
+  """
+
+fn disk_with_starter() -> FakeDisk {
+  var disk = FakeDisk.new()
+  disk.files["dusk.txt"] = copy starter_file.bytes
+  disk
+}
+
+// Returns the starter's theme, but with these lines.
+fn theme_with(changed: [Str]) -> Text {
+  starter_theme.lines()
+    .map(line => "{changed.first_where(other => other.cut(' ').0 == line.cut(' ').0) else line}\n")
+    .join("")
+}
+
+// What there is to see after some keys. `theme` is the text of dusk.conf, if that can be read.
+data Seen { screen: Text, theme: Text? }
+
+fn Seen.message(self) -> Str { @screen.lines()[22].trim() }
+
+// Types each group of keys at once, looks after each, and then quits without saving.
+fn play(groups: [Str]) -> List<Seen> {
+  run_as_written()
+  for at, keys in groups { Stdin.after(1s * (at + 1), keys) }
+  Stdin.after(1s * (groups.size + 1), "\rqy")
+  (code, seen) = tasks.all(
+    () => program.main(),
+    () => {
+      _ = tasks.sleep(500ms)
+      groups.map(_ => {
+        _ = tasks.sleep(1s)
+        look()
+      })
+    },
+  )
+
+  expect code == 0
+  seen
+}
+
+fn look() -> Seen {
+  var pane = tui.Pane.new(80, 24, 0)
+  _ = pane.push(Stdout.out)
+  theme: Text? = io.read_text("dusk.conf") catch _ { none }
+  Seen { screen: pane.frame(0).text(), theme }
+}
+
+fn after(keys: Str) -> Seen { play([keys])[0] }
+
+test "e exports the 18 colors under kitty's names" {
+  seen = after("e")
+  expect seen.message() == "Exported dusk.conf." and seen.theme == starter_theme
+  expect starter_theme.ends_with("\ncolor15 #ffffff\n")
+  expect io.list_names(".") == ["dusk.conf", "dusk.txt"]
+}
+
+test "a theme has the present colors, is replaced unasked, and leaves undo and redo alone" {
+  seen = play(["le", "ue", "r"])
+  expect seen[0].theme == theme_with(["color1 #de5851"])
+  expect seen[1].theme == starter_theme and seen[1].message() == "Exported dusk.conf."
+  expect seen[2].theme == starter_theme and seen[2].screen.contains("red #de5851")
+}
+
+test "it has M's mends" {
+  expect after("Me").theme == theme_with([
+    "color3 #e0b64f",
+    "color4 #5a8af5",
+    "color7 #c5ccd8",
+    "color8 #878787",
+    "color9 #fc8d83",
+    "color10 #a6dc93",
+    "color11 #ffe96b",
+    "color12 #94beff",
+    "color14 #70eed4",
+  ])
+}
+
+test "it takes nothing from the palette's file but colors" {
+  io.save("dusk.txt", "red = #CC3333  # errors\r\n")
+  expect after("e").theme == theme_with(["color1 #cc3333"])
+}
+
+test "it has the real colors, whatever the preview or the terminal" {
+  Env.vars = Map.of_pairs([each(("COLORTERM", "truecolor"), ("TERM", "xterm"), ("NO_COLOR", "1"))])
+  expect after("v".repeat(each(0..6)) + "le").theme == theme_with(["color1 #de5851"])
+}
+
+test "it doesn't have edits that were typed right behind the e" {
+  seen = after("ell")
+  expect seen.theme == starter_theme and not seen.screen.contains("red #e0605a")
+}
+
+test "it goes beside the name that was opened" {
+  (arguments, path, name): (List<Text>, Path, Str) = each(
+    (["dusk.v2.txt"], "dusk.v2.conf", "dusk.v2.conf"),
+    ([".dusk"], ".dusk.conf", ".dusk.conf"),
+    (["my.themes/dusk"], "my.themes/dusk.conf", "dusk.conf"),
+    ([], "palette.conf", "palette.conf"),
+  )
+
+  Env.arguments = arguments
+  io.make_folders("my.themes")
+  expect after("e").message() == "Exported {name}."
+  expect io.read_text(path) == starter_theme and Fs.files.size == 2
+}
+
+test "a theme's name can't send codes to the terminal" {
+  Env.arguments = ["dusk\n\x1b]0;title\x07.txt"]
+  expect after("e").message().starts_with("Exported dusk") and not Stdout.out.contains("\x1b]0;")
+}
+
+test "a link into kitty's folder is followed and kept" {
+  io.make_folders("kitty")
+  io.save("kitty/current.conf", "color1 #ff0000\n")
+  file_details.make_symlink("kitty/current.conf", "dusk.conf")
+  expect after("e").message() == "Exported dusk.conf."
+  expect file_details.link_target("dusk.conf") == "kitty/current.conf".bytes
+  expect io.read_text("kitty/current.conf") == starter_theme
+}
+
+test "if a folder has the theme's name, nothing is left behind and the editor carries on" {
+  io.make_folders("dusk.conf")
+  seen = play(["e", "l"])
+  expect seen[0].message() == "Not exported: it's a folder"
+  expect seen[1].screen.contains("red #de5851") and Fs.files.keys() == ["dusk.txt"]
+}
+
+test "a palette that's called dusk.conf isn't replaced by its theme" {
+  io.rename("dusk.txt", "dusk.conf")
+  Env.arguments = ["dusk.conf"]
+  expect after("le").message() == "Not exported: it would replace the palette"
+  expect io.read_text("dusk.conf") == starter_file
+}
+
+test "an export isn't a save, whether or not it succeeds" {
+  is_full = each(true, false)
+  if is_full { Fs.free_bytes = 0 }
+  seen = play(["le", "u", "rq"])
+  expect seen[0].message()
+    == if is_full { "Not exported: the disk is full" } else { "Exported dusk.conf." }
+
+  expect seen[0].screen.starts_with(" (edited) dusk.txt")
+    and seen[1].screen.starts_with(" dusk.txt")
+  expect seen[2].screen.contains("You've edited 1 color without saving.")
+  expect io.read_text("dusk.txt") == starter_file
+}
+
+test "at the offers, the help or a question, e only goes back" {
+  (before, opener) = each(("nn", "m"), ("l", "?"), ("l", "q"))
+  seen = after("{before}{opener}e")
+  expect seen.theme is none and io.list_names(".") == ["dusk.txt"]
+  expect screens.app_after("{before}{opener}e") == screens.app_after("{before}z")
+  expect seen.screen.lines()[2..] == screens.frame_after("{before}z").text().lines()[2..]
+  expect seen.screen.lines()[23]
+    == " ←↑↓→ color  h s l nudge  v vision  n p warnings  m mend  w save  ? help  q quit"
+}
