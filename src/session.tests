@@ -23,6 +23,7 @@ with Env = FakeEnv { vars: Map(), arguments: ["dusk.txt"] },
 table Step           | keys: Str {
   darken             | "l"
   save               | "w"
+  export             | "e"
   quit               | "q"
   yes                | "y"
   left               | "\x1b[D"
@@ -57,6 +58,18 @@ fn file_text(revision: Int, colors: Palette) -> Text {
     + Slot.all.map(slot => "{slot.name} = {colors.get(slot).hex()}\n").join("")
 }
 
+fn theme_text(colors: Palette) -> Text {
+  hues: List<Text> = ["black", "red", "green", "yellow", "blue", "magenta", "cyan", "white"]
+  names: List<Text> = ["background", "foreground"] + hues + hues.map(hue => "bright_{hue}")
+  var text = ""
+  for at, name in names {
+    slot = Slot.from_name(name) else panic("there's no such color")
+    text.add("{if at < 2 { name } else { "color{at - 2}" }} {colors.get(slot).hex()}\n")
+  }
+
+  text
+}
+
 type Question = quit | overwrite | overwrite_and_quit | offers
 
 // The draft has its own proofs, so the model uses it for the colors.
@@ -67,6 +80,7 @@ type Model {
   // The colors that saves have failed to write, since the last that succeeded.
   attempts: List<Palette> = [],
   file: Text = file_text(0, Palette.starter()),
+  theme: Text? = none,
   revisions: Int = 0,
   is_changed_elsewhere: Bool = false,
   is_disk_full: Bool = false,
@@ -91,6 +105,7 @@ fn Model.follow(edit self, step: Step) {
       (some(:overwrite_and_quit), :yes) => if @write() { @exit_code = 0 }
       (some(:overwrite), :yes) => _ = @write()
       (none, :save | :ctrl_s) => _ = @save_or_ask(:overwrite)
+      (none, :export) => if not @is_disk_full { @theme = theme_text(@draft.palette) }
       (none, :quit | :ctrl_c) => if has_edits { @question = :quit } else { @exit_code = 0 }
       (none, :darken) => _ = @draft.nudge(@chosen, :lightness, -200)
       (none, :offer) => if not @offers().is_empty() { @question = :offers }
@@ -155,6 +170,7 @@ fn Model.unsaved_report(self) -> Text {
 // Returns all that the folder should hold at the end.
 fn Model.files(self) -> Map<Text, Text> {
   var files: Map<Text, Text> = Map.of_pairs([("dusk.txt", @file)])
+  if @theme is some(theme) { files["dusk.conf"] = theme }
   if @exit_code is none and not @left_over().is_empty() and not @is_disk_full {
     files["dusk.txt.unsaved"] = file_text(0, @draft.palette)
   }
@@ -177,6 +193,7 @@ fn play(steps: [Step]) -> Model {
 
     _ = tasks.sleep(1s)
     expect io.read_text("dusk.txt") == model.file
+    expect Fs.files.get("dusk.conf")?.utf8_lossy() == model.theme
   }
 
   model
@@ -216,7 +233,9 @@ fn check_session(steps: [Step], cut: Cut = :terminate) {
 
   // Unless the user ended the editor, the latest colors open from one of the files.
   if model.exit_code is none and not model.is_disk_full {
-    expect files.any((_, text) => Document.parse(text).palette() == model.draft.palette)
+    expect files.any(
+      (name, text) => name != "dusk.conf" and Document.parse(text).palette() == model.draft.palette
+    )
   }
 
   // With no copy, what's printed after the screen has closed is all that's left of the edits.
@@ -246,6 +265,12 @@ test "saved edits that something else has undone are rescued, unless the user qu
 test "mended colors are saved, undone and rescued like any others" {
   set_time_limit(120s)
   check_session([:offer, :first_offer, each(Step.preview, Step.mend_all), each(Step.all)], :hangup)
+}
+
+test "an export changes nothing but the theme, whether or not it succeeds" {
+  set_time_limit(120s)
+  obstacle = each(Step.edit_elsewhere, Step.fill_or_clear_disk)
+  check_session([:export, :darken, obstacle, :export, each(Step.all), :export], :hangup)
 }
 
 test "edits to several colors are all printed, the background's too" {

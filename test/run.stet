@@ -1,8 +1,9 @@
 // Types into the built program, PROGRAM, on a terminal of its own, and checks what it draws.
 //
-// It opens, edits and saves a real file, and closes a real terminal. Whole screens are tested in
-// src/view.tests.
+// It opens, edits, saves and exports a real file, and closes a real terminal. Whole screens are
+// tested in src/view.tests.
 import exec
+import file_details
 import io
 import net
 import settings
@@ -53,6 +54,35 @@ fn edit_and_save() {
   if not io.read_text("themes/dusk.txt").starts_with("{comments}green = #00f500  # success\n") {
     panic("it didn't save the real green in its place")
   }
+}
+
+// The theme is a link into another folder, and is exported twice.
+fn export_through_a_link() {
+  io.make_folders("kitty")
+  io.save("kitty/current.conf", "color1 #ff0000\n")
+  file_details.make_symlink("../kitty/current.conf", "themes/dusk.conf")
+  child = start()
+  terminal = Exec.stream(child, :input) else panic("it has no terminal")
+  var screen = tui.Pane.new(80, 24, 0)
+  wait_for(terminal, edit screen, "red #e0605a")
+  for (key, red) in [("l", "#de5851"), ("u", "#e0605a")] {
+    terminal.add(key.bytes)
+    wait_for(terminal, edit screen, "red {red}")
+    terminal.add("e".bytes)
+    wait_for(terminal, edit screen, "Exported dusk.conf.")
+    lines = io.read_text("kitty/current.conf").lines()
+    if lines.size != 18 or lines[3] != "color1 {red}" {
+      panic("the theme isn't of the present colors")
+    }
+  }
+
+  Net.close(terminal)
+  _ = exec.wait_for_end(child)
+  if file_details.link_target("themes/dusk.conf") != "../kitty/current.conf".bytes {
+    panic("it didn't keep the link")
+  }
+
+  if io.list_names("kitty") != ["current.conf"] { panic("it left a file behind") }
 }
 
 fn edit_and_close() {
@@ -130,6 +160,7 @@ fn main() {
   mend_and_close()
   io.save("themes/dusk.txt", "{comments}green = #00ff00  # success\n")
   edit_and_save()
+  export_through_a_link()
   edit_and_close()
   edit_stall_and_stop()
 }
