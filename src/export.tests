@@ -197,3 +197,16 @@ test "at the offers, the help or a question, e only goes back" {
   expect seen.screen.lines()[23]
     == " ←↑↓→ color  h s l nudge  v vision  n p warnings  m mend  w save  ? help  q quit"
 }
+
+test "if the terminal closes during an export, the theme is whole and the edits are rescued" {
+  io.save("dusk.conf", starter_theme)
+  Stdin.after(1s, "l")
+  Stdin.after(1h, "e")
+  Signals.after(1h + 1ms, :hup)
+
+  // In a simulation the disk takes time, so the signal comes while the export waits for it.
+  _ = simulate(only: [:slow], () => program.main())
+  expect [starter_theme, theme_with(["color1 #de5851"])].has(io.read_text("dusk.conf"))
+  expect io.read_text("dusk.txt.unsaved") == starter_file.replace("#e0605a", "#de5851")
+  expect io.list_names(".") == ["dusk.conf", "dusk.txt", "dusk.txt.unsaved"]
+}

@@ -1,3 +1,4 @@
+import sim
 import system { FakeDisk }
 import tasks
 import ./rgb { Rgb }
@@ -155,6 +156,16 @@ test "so it is after a power cut" {
   is_exported = exports()
   Disk.restart(each(0..10))
   expect found_by_kitty() == text_of(starter) or (not is_exported and found_by_kitty() == before)
+}
+
+test "if the editor is killed during an export, kitty never finds a part, and the next one works" {
+  io.save("dusk.conf", old_theme)
+  always(
+    () => [old_theme, text_of(starter)].any(text => Fs.files["dusk.conf"] == text.bytes),
+    () => { _ = simulate(() => sim.with_crashes(() => exports())) },
+  )
+
+  expect exports() and found_by_kitty() == text_of(starter) and io.list_names(".") == ["dusk.conf"]
 }
 
 test "a disk with room for half a theme is left as it was" {
