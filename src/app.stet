@@ -126,7 +126,7 @@ fn pair_on_show(selection: Selection?, kept_pair: Pair?, chosen: Slot) -> Pair {
 }
 
 // This leaves out the dialog and the message.
-spec fn App.is_unchanged_from(self, before: App) -> Bool {
+pub spec fn App.is_unchanged_from(self, before: App) -> Bool {
   @draft == before.draft
     and (@saved, @in_doubt) == (before.saved, before.in_doubt)
     and (@chosen, @selection, @kept_pair) == (before.chosen, before.selection, before.kept_pair)
@@ -195,6 +195,12 @@ pub fn App.apply(edit self, action: Action) -> Request? {
     save.palette == old @draft.palette
       and (not save.overwrites or ((old @dialog) is some(:overwrite(_)) and action is :confirm))
   }
+
+  // An export is of the real colors as they are now. It isn't an edit or a save, and at a dialog
+  // it only goes back.
+  claim (result is some(:export(_))) == (action is :export and (old @dialog) is none)
+  claim if result is some(:export(exported)) { exported == old @draft.palette }
+  claim if action is :export { @is_unchanged_from(old self) }
 
   // It quits only if everything is saved, or after a yes.
   claim if result is some(:quit) {

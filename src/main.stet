@@ -39,8 +39,9 @@ claim never uses files except [
 
 claim never uses Copies.add except [State.leave_unsaved]
 
-// So the claims on `carry_out` cover every save, and every exit that the user asks for.
+// So the claims on `carry_out` cover every save and export, and every exit that the user asks for.
 claim never uses PaletteFile.save except [State.carry_out]
+claim never uses Theme.export except [State.carry_out]
 claim never uses App.mark_saved except [State.carry_out]
 claim never uses State.carry_out except [State.respond]
 claim never uses ui.quit except [State.carry_out]
@@ -100,6 +101,11 @@ fn State.carry_out(edit self, request: Request) {
   }
 
   claim if request is :save(_) { PaletteFile.save called }
+
+  // An export has just the colors that were asked for. Even if it fails, it isn't an edit or a
+  // save.
+  claim before Theme.export(_, palette) { request == :export(palette) }
+  claim if request is :export(_) { Theme.export called and @app.is_unchanged_from(old @app) }
 
   // Colors count as saved only once the file has them.
   claim before App.mark_saved(_, marked) {

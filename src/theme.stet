@@ -45,6 +45,16 @@ pub fn Theme.beside(palette: Setting) -> Theme {
 
 // Replaces the theme in one step, and returns its name without its folder.
 pub fn Theme.export(self, palette: Palette) -> Text {
+  // Its only write is of the whole theme, by a call that leaves the old file or the new one even
+  // after a power cut.
+  claim never uses files except [files.read, io.save]
+  claim before io.save(path, data, durable) {
+    @path == path and data == text_of(palette).bytes and durable
+  }
+
+  claim if succeeds { io.save returned _ }
+  claim before io.save(path, _, _) { last would_replace(path, @palette_path) returned false }
+
   path = @path else fail io.error(@palette_path, :invalid)
   if io.stat(path) is none { palette_file.check_folder(path) }
   if would_replace(path, @palette_path) { fail WouldReplacePalette {} }
