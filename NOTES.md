@@ -71,6 +71,7 @@
 - SIGKILL and the signals of a crash, such as SIGABRT, leave no copy. If the terminal has stopped
   taking output, other signals end the editor, and leave the copy, once it catches up or closes.
 - An export isn't a save. Whether it succeeds or fails, the same colors count as unsaved.
+- Only a name's first character can be a leading dot, so ..dusk gives ..conf.
 - An export's message names the theme without its folder, and names a link and not its target.
 - An export that fails may still have replaced the theme, with a whole one. Other hard links to a
   theme keep the old text, even if one of them is the palette.

@@ -38,6 +38,20 @@ The other names are black, green, yellow, blue, magenta, cyan and white, each al
 A color that's left out is taken from the starter, and added when you save. Saving keeps your
 comments and layout.
 
+## A theme for kitty
+`e` exports your present colors, saved or not, beside the palette. The theme has .conf in place of
+the palette's extension, so dusk.txt gives dusk.conf. Its 18 lines are background, foreground and
+color0 to color15:
+
+    background #1b1e24
+    foreground #d8dbe0
+    color0 #2e333d
+    color1 #e0605a
+
+Any file of that name is replaced without a question, unless it's the palette itself. If the theme is
+a symbolic link, as into kitty's own folder, the link is followed and kept. Exporting doesn't save
+the palette, and undo and redo are as they were.
+
 ## If the terminal closes
 If a closed terminal or a signal ends the editor with unsaved colors, it writes a rescue copy beside
 the palette: dusk.txt.unsaved, or else the number after the highest, as in dusk.txt.unsaved2. The
@@ -101,15 +115,21 @@ drawn, are only tested.
 - **Other people's changes.** If a save finds a text in the file that the editor didn't last read or
   save, and hasn't tried to save since, it replaces that only after a yes. A change that another
   program makes in the instant before the file is replaced can still be lost.
+- **Exporting.** The export action always tries to export, except at the offers, the help or a
+  question, which it only closes. The colors that it hands over are the real ones, as they are then.
+  Whether or not it succeeds, it changes no color, choice or history, and the same colors count as
+  unsaved. It writes the theme's whole text, and only by the library's call that replaces a file in
+  one step. That text, the theme's name, the message and telling the theme from the palette are only
+  tested.
 - **Quitting.** The quit action ends the editor only if no color is unsaved, after a yes, or after a
-  save that succeeded. Otherwise it asks. Nothing but a successful write marks colors as saved.
+  save that succeeded. Otherwise it asks. Nothing but a successful save marks colors as saved.
   A save on the way out quits once it succeeds, even if it had to ask to overwrite, and a plain save
   never does. Ctrl-C ends the editor just if no color is unsaved, or at the quit question.
 - **Rescue copies.** If the screen closes with unsaved colors, and you didn't quit, a copy is tried,
   with the text that a save would have written. None is tried if you quit. A copy is only written by
-  a call that refuses a name that's taken, and the only other write is a save that an action asked
-  for. That a hangup or a signal closes the screen, the copy's name, finding saved edits that the
-  file has lost, and the printing of edits are only tested.
+  a call that refuses a name that's taken, and the only other writes are a save or an export that an
+  action asked for. That a hangup or a signal closes the screen, the copy's name, finding saved edits
+  that the file has lost, and the printing of edits are only tested.
 
 ## What's only tested
 - Contrast and ΔE match published values. All 16 million colors survive the trip through hue,
@@ -130,6 +150,9 @@ drawn, are only tested.
   cut leaves the old file or the new one, and two editors don't overwrite each other unasked. A
   save that failed isn't taken for someone else's change, and one that's kept waiting gives up after
   3 seconds. A new palette opens just where it could be saved.
+- A theme has the 18 colors under kitty's names, for random palettes and in random sessions. A failing
+  disk, a kill, a power cut, a closed terminal or several editors at once leave the old theme or a
+  whole new one. A theme never replaces the palette, even through a link. No test runs kitty itself.
 - The message stays on a screen of 2 to 48 rows, and each ! on one of 40 to 87 columns.
 - In random sessions, with a disk that fills and someone else editing the file, each edit is saved
   or is printed on the way out. If the session is cut short, the latest colors open from the palette

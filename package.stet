@@ -2,5 +2,5 @@ stet 55 sha384:26ddffcae810c9e652173bd82c143449b901fbec22662ef3d37be99e9c436ea6b
 
 // All that this program may access. If its code needs more, stet check says what to add.
 limits src/main.stet
-  // A rescue copy goes beside the palette, wherever that is, and no narrower line can name it.
+  // Rescue copies and themes go beside the palette, wherever that is. No narrower line names them.
   may edit anything
