@@ -83,53 +83,60 @@ When a nudge, a taken offer, an undo or a redo changes which pairs are warned, t
 warnings that were cleared, and names the new ones.
 
 ## What's proved
-The proofs stop at the editor's state. In the table of keys, only y says yes, and every key but
-Ctrl-L and Ctrl-Z has an action. The rest of the way from a key to its action, and what's
-drawn, are only tested.
+The proofs cover what the editor does with each action, and what it asks to have written. Two gaps
+apply to all of the rules below:
+- What's drawn is only tested, and so is which key does what. Of the keys, it's proved that only y
+  says yes, and that all but Ctrl-L and Ctrl-Z are given an action.
+- The palette should be saved only when you ask, and never by another action such as a nudge or `e`.
+  That's only tested.
 
-- **Warnings.** The list that the screen is given has every pair that scores under its threshold for
-  any vision, whichever is previewed. Each warning gives its pair's worst score, which is under the
-  threshold. Two colors of text are judged by ΔE alone, and never by their contrast with each other.
-  The formulas for contrast, ΔE and the simulations are only tested.
-- **Their order.** The worst comes first, and those marked as often meant come last. Which pairs get
-  that mark is only tested.
+A color is **unsaved** if it differs from what this editor last opened or saved, or if a save of it
+has failed since. That doesn't depend on what the file holds now.
+
+- **Warnings.** Every pair that scores under its threshold for any vision is in the list, whichever
+  vision is previewed. Each warning gives its pair's worst score, which is under the threshold. Two
+  colors of text are judged by ΔE alone, and never by their contrast with each other. The formulas
+  for contrast, ΔE and the simulations are only tested.
+- **Their order.** The worst comes first, except that the dimmed pairs come last. Those are pairs
+  that are often alike on purpose, such as a color and its bright version. Which pairs are dimmed is
+  only tested.
 - **Edits.** Only a nudge, a mend, an undo or a redo changes a color, and a nudge changes only the
   chosen one. Undo takes a nudge or a mend back exactly, and redo takes an undo back exactly. A
-  color's hue, saturation and lightness never fall out of step with it. The conversion between them,
-  and the sizes of the steps, are only tested.
-- **Offers.** Taking an offer gives its color the code that was offered, chooses it, changes no other
-  and keeps the pair on show. That pair then passes for every vision, the size and the harms are just
-  as offered, and no pair with the background is harmed. Opening or closing the offers changes no
-  color, choice or history, and the preview makes no difference to them. That a mend is found if
-  there is one, that it's within reach, which ones are offered and in what order, and that no cleared
-  warning is counted twice, are only tested.
-- **`M`.** It harms no pair, and changes neither the background, the choice of color nor the pair on
+  color's hue, saturation and lightness always match its #rrggbb. The conversion between them, and
+  the sizes of the steps, are only tested.
+- **Offers.** Taking an offer sets its color to the offered #rrggbb and chooses it. No other color
+  changes, and the pair stays on show. That pair then passes for every vision, the size and the harms
+  are just as offered, and no pair with the background is harmed. Opening or closing the offers
+  changes neither the colors, the chosen color nor what can be undone. The preview makes no
+  difference to the offers. The search is only tested: that it finds a mend if there is one, stays
+  within reach, offers the right ones in order, and counts each cleared warning once.
+- **`M`.** It harms no pair, and changes neither the background, the chosen color nor the pair on
   show. One undo takes all of it back exactly, and if no color changed, it isn't an edit. Which mends
   it takes is only tested.
 - **The pair on show.** With no warning selected, x keeps the pair and chooses its other color. That
-  pair stays until an arrow, a warning, or an undo or redo that chooses a third color.
-- **Saving.** The colors that are handed to the file are the real ones. The preview makes no
-  difference to them, or to what any action does to the palette. Turning them into text, and reading
-  that back, are only tested. A save that's asked for is tried, and one that fails either asks to
-  overwrite or leaves its colors marked as unsaved.
-- **Other people's changes.** If a save finds a text in the file that the editor didn't last read or
-  save, and hasn't tried to save since, it replaces that only after a yes. A change that another
-  program makes in the instant before the file is replaced can still be lost.
-- **Exporting.** The export action always tries to export, except at the offers, the help or a
-  question, which it only closes. The colors that it hands over are the real ones, as they are then.
-  Whether or not it succeeds, it changes no color, choice or history, and the same colors count as
-  unsaved. It writes the theme's whole text, and only by the library's call that replaces a file in
-  one step. That text, the theme's name, the message and telling the theme from the palette are only
-  tested.
-- **Quitting.** The quit action ends the editor only if no color is unsaved, after a yes, or after a
-  save that succeeded. Otherwise it asks. Nothing but a successful save marks colors as saved.
-  A save on the way out quits once it succeeds, even if it had to ask to overwrite, and a plain save
-  never does. Ctrl-C ends the editor just if no color is unsaved, or at the quit question.
-- **Rescue copies.** If the screen closes with unsaved colors, and you didn't quit, a copy is tried,
-  with the text that a save would have written. None is tried if you quit. A copy is only written by
-  a call that refuses a name that's taken, and the only other writes are a save or an export that an
-  action asked for. That a hangup or a signal closes the screen, the copy's name, finding saved edits
-  that the file has lost, and the printing of edits are only tested.
+  pair stays until you press an arrow, select a warning, or undo or redo a third color's edit.
+- **Saving.** A save that you ask for is tried, with your real colors. The preview makes no
+  difference to them, or to any edit. If the save fails, it either asks to overwrite or leaves the
+  colors unsaved. Turning the colors into text, and reading that back, are only tested.
+- **Other people's changes.** If a save finds that something else has changed the file, and that
+  change would be lost, it goes ahead only after a yes. A change that another program makes in the
+  instant before the file is replaced can still be lost.
+- **Exporting.** `e` tries to export your real colors as they are then. At the offers, the help or a
+  question, it closes that instead. Even if it fails, an export changes neither the colors, the chosen
+  color, what can be undone nor what's unsaved. The theme is written whole, by a library call that
+  replaces a file in one step. The theme's text and name, the message, and that it never replaces
+  the palette are only tested.
+- **Quitting.** With unsaved colors, q asks first, and the editor ends only after a yes, a Ctrl-C or a
+  save that succeeded. Nothing but a successful save marks colors as saved. "Save and quit" quits once
+  the save succeeds, even if it had to ask to overwrite, and a plain save never quits. Ctrl-C ends the
+  editor just when no color is unsaved, or at the quit question. Quitting doesn't look at the file,
+  so you aren't asked about saved colors that something else has overwritten.
+- **Rescue copies.** If the screen closes with unsaved colors, and you didn't quit, the editor tries
+  to write a copy, with the text that a save would have written. It tries none if you quit. A copy is
+  written by a library call that refuses a name that's taken, and the editor writes no files but
+  saves, themes and copies. That a hangup or a signal closes the screen, the copy's name and the
+  printing of edits are only tested. So is rescuing saved colors that something else has overwritten,
+  which misses any color that's the same as when you opened the palette (see REVIEWS.md).
 
 ## What's only tested
 - Contrast and ΔE match published values. All 16 million colors survive the trip through hue,
@@ -156,7 +163,7 @@ drawn, are only tested.
 - The message stays on a screen of 2 to 48 rows, and each ! on one of 40 to 87 columns.
 - In random sessions, with a disk that fills and someone else editing the file, each edit is saved
   or is printed on the way out. If the session is cut short, the latest colors open from the palette
-  or a copy, unless the disk is full.
+  or a copy, unless the disk is full. The other person in these sessions never brings in a new color.
 - Each signal that Stet can catch, and would end the editor, leaves a copy. So does closing a real
   terminal, and SIGTERM on one that has stalled. Editors that close together each get their own
   copy, and a power cut leaves a whole copy or none.
