@@ -161,6 +161,29 @@ test "a link into kitty's folder is followed and kept" {
   expect io.read_text("kitty/current.conf") == starter_theme
 }
 
+test "a file that isn't a plain theme is left as it was, even through a link" {
+  theirs: Text =
+    each("font_size 12\n", "red = #cc3333\n", "cursor #ffffff\n", starter_theme + "# mine\n")
+  io.rename("dusk.txt", "kitty.txt")
+  Env.arguments = ["kitty.txt"]
+  io.make_folders("kitty")
+  if each(true, false) {
+    file_details.make_symlink("kitty/current.conf", "kitty.conf")
+  }
+
+  io.save("kitty.conf", theirs)
+  before = copy Fs.files
+  expect after("e").message() == "Not exported: kitty.conf isn't a plain theme"
+  expect Fs.files == before
+}
+
+test "a plain theme is replaced unasked, and so is an empty file" {
+  io.save("dusk.conf", each("color1   #FF0000\r\n\r\n", ""))
+  seen = play(["e", "le"])
+  expect seen.all(look => look.message() == "Exported dusk.conf.")
+  expect seen[0].theme == starter_theme and seen[1].theme == theme_with(["color1 #de5851"])
+}
+
 test "if a folder has the theme's name, nothing is left behind and the editor carries on" {
   io.make_folders("dusk.conf")
   seen = play(["e", "l"])
