@@ -125,6 +125,113 @@ test "a theme that's a hard link to the palette is replaced, and the palette isn
   expect io.read_text("dusk.conf") == text_of(starter) and io.read_text("dusk.txt") == dusk
 }
 
+// A line of a plain theme, in pieces.
+type Line = blank(has_spaces: Bool) | color(name: u8, spaces: u8, color: Rgb, is_upper: Bool)
+
+fn Line.pieces(self) -> List<Text> {
+  match self {
+    :blank(has_spaces) => ["", if has_spaces { " \t" } else { "" }, ""]
+    :color(name, spaces, color, is_upper) => [
+      match name % 18 {
+        16 => "background"
+        17 => "foreground"
+        else => "color{name % 18}"
+      },
+      " ".repeat(1 + spaces % 4),
+      if is_upper { color.hex().upper_ascii() } else { color.hex() },
+    ]
+  }
+}
+
+fn file_of(lines: [(Line, Bool)]) -> Text {
+  lines
+    .map(((line, has_cr)) => line.pieces().join("") + if has_cr { "\r\n" } else { "\n" })
+    .join("")
+}
+
+test "any plain theme is replaced" (lines: List<(Line, Bool)>, has_last_break: Bool) {
+  text = file_of(lines)
+  io.save("dusk.conf", if has_last_break { text } else { text.trim_suffix("\n").trim_suffix("\r") })
+  expect exports() and found_by_kitty() == text_of(starter)
+}
+
+// Each has something in place of a line's name, its spaces or its color.
+const flaws: List<(Int, Text)> = [
+  (0, ""),
+  (0, "cursor"),
+  (0, "red"),
+  (0, "color"),
+  (0, "color16"),
+  (0, "color01"),
+  (0, "color+1"),
+  (0, "Color1"),
+  (0, " color1"),
+  (0, "#color1"),
+  (0, "# color1"),
+  (0, "\u{feff}color1"),
+  (0, "selection_background"),
+  (1, ""),
+  (1, "\t"),
+  (1, " \t"),
+  (1, " = "),
+  (1, "\n"),
+  (2, ""),
+  (2, "red"),
+  (2, "#c33"),
+  (2, "cc3333"),
+  (2, "#cc333380"),
+  (2, "#cc333g"),
+  (2, "#+c3333"),
+  (2, "#cc3333 "),
+  (2, "#cc3333 # mine"),
+  (2, "#cc3333\rfont_size 12"),
+  (2, "#cc3333\r\r"),
+]
+
+fn expect_untouched_by_export(contents: [u8]) {
+  io.save("dusk.conf", contents)
+  expect not exports() and io.read("dusk.conf") == contents and io.list_names(".") == ["dusk.conf"]
+}
+
+test "a file with a line of any other kind is left as it was, wherever that line is" (
+  before: List<(Line, Bool)>,
+  name: u8,
+  color: Rgb,
+  after: List<(Line, Bool)>,
+) {
+  for (at, flaw) in flaws {
+    var pieces = Line.color(name, 0, color, false).pieces()
+    pieces[at] = flaw
+    expect_untouched_by_export("{file_of(before)}{pieces.join("")}\n{file_of(after)}")
+  }
+}
+
+test "so is a theme with a stray byte anywhere" (position: u16, byte: u8) {
+  var contents = copy text_of(starter).bytes
+
+  // A space, a line break or a digit could leave it a theme.
+  if byte is ' ' | '\r' | '\n' | '0'..='9' { return }
+  contents.insert(position % contents.size, byte)
+  expect_untouched_by_export(contents)
+}
+
+test "so is a file that can be written but not read" {
+  io.save("dusk.conf", old_theme)
+  file_details.chmod("dusk.conf", 0o200)
+  expect export_from("dusk.txt") fails io.Error { reason: :denied, .. }
+  expect Fs.files["dusk.conf"] == old_theme.bytes and io.list_names(".") == ["dusk.conf"]
+}
+
+test "if another editor saves a palette under the theme's name meanwhile, that isn't lost" {
+  if each(true, false) { io.save("dusk.conf", old_theme) }
+  _ = simulate(
+    only: [],
+    () => tasks.all(() => exports(), () => io.update("dusk.conf", _ => copy dusk.bytes)),
+  )
+
+  expect io.read_text("dusk.conf") == dusk
+}
+
 // Sets up no theme, an old one or a link to an old one, and returns what kitty would find.
 fn any_earlier_theme() -> Text? {
   io.make_folders("kitty")
