@@ -1,9 +1,7 @@
 # Notes
 
 ## Open questions
-- **Where should the theme go if its name is the palette's own?** That's so for a palette called
-  dusk.conf, or if a symbolic link makes dusk.txt and dusk.conf one file. Exporting would put a theme
-  in the palette's place, against rule 9, so `e` says "Not exported: " and writes nothing.
+None.
 
 ## Rules that must always hold
 1. If any simulated reader would struggle with a pair, I'm warned, whichever simulation is showing.
@@ -23,6 +21,7 @@
 13. An exported theme has exactly the 18 colors that I had when I pressed `e`, each under kitty's name
     for it.
 14. Kitty never finds half a theme, even if an export fails or is cut short.
+15. An export never replaces anything but a plain theme.
 
 ## Other rules
 - Total color blindness isn't simulated. It makes equally bright hues look alike, against rule 2.
@@ -60,7 +59,7 @@
 - Saving follows a symbolic link, but other hard links keep the old colors.
 - The editor makes no folders. A palette whose folder is missing, even at the far end of a link, is
   refused before the screen opens, with an error that names the folder, and exit code 1.
-- A save waits up to 3 seconds for another editor's save of the same file, and then fails.
+- A save or an export waits up to 3 seconds for another editor's write of that file, and then fails.
 - A save that fails may still have replaced the file. So the colors that it would have changed count
   as unsaved, even if they're undone, until a save succeeds. The header says "(edited)" meanwhile.
 - With unsaved edits, q and Ctrl-C ask first, and a second Ctrl-C quits. Edits that are given up or
@@ -73,7 +72,12 @@
 - An export isn't a save. Whether it succeeds or fails, the same colors count as unsaved.
 - Only a name's first character can be a leading dot, so ..dusk gives ..conf.
 - An export's message names the theme without its folder, and names a link and not its target.
+- In a plain theme, a blank line may have spaces and tabs, and a name may be repeated. A byte order
+  mark, a tab after a name, or a space before a name or after a color makes a file not plain.
+- If what has the theme's name can't be read, as with a folder, a pipe or a device, the message gives
+  that reason in place of "isn't a plain theme".
 - An export that fails may still have replaced the theme, with a whole one. Other hard links to a
-  theme keep the old text, even if one of them is the palette.
+  theme keep the old text, even if one of them is an empty palette.
+- An export leaves a theme untouched if it already has the very same text.
 - A theme can't take the place of a palette that's yet to be saved, either. While neither file exists,
   names that differ only in ASCII case count as one, as on a Mac. So save a new dusk.CONF first.

@@ -48,9 +48,11 @@ color0 to color15:
     color0 #2e333d
     color1 #e0605a
 
-Any file of that name is replaced without a question, unless it's the palette itself. If the theme is
-a symbolic link, as into kitty's own folder, the link is followed and kept. Exporting doesn't save
-the palette, and undo and redo are as they were.
+A file of that name is replaced, without a question, only if it's a **plain theme**: each line is
+blank, or has one of those 18 names, spaces and a #rrggbb. Any other file is left as it was, even if
+it only adds a comment, and so is the palette itself. If the theme is a symbolic link, as into kitty's
+own folder, the link is followed and kept. Exporting doesn't save the palette, and undo and redo are
+as they were.
 
 ## If the terminal closes
 If a closed terminal or a signal ends the editor with unsaved colors, it writes a rescue copy beside
@@ -124,8 +126,9 @@ has failed since. That doesn't depend on what the file holds now.
 - **Exporting.** `e` tries to export your real colors as they are then. At the offers, the help or a
   question, it closes that instead. Even if it fails, an export changes neither the colors, the chosen
   color, what can be undone nor what's unsaved. The theme is written whole, by a library call that
-  replaces a file in one step. The theme's text and name, the message, and that it never replaces
-  the palette are only tested.
+  replaces a file in one step, and only if there's no file or it passes the check for a plain theme.
+  A change that another program makes in the instant before that can still be lost. The check itself,
+  the theme's text and name, the message, and that it never replaces the palette are only tested.
 - **Quitting.** With unsaved colors, q asks first, and the editor ends only after a yes, a Ctrl-C or a
   save that succeeded. Nothing but a successful save marks colors as saved. "Save and quit" quits once
   the save succeeds, even if it had to ask to overwrite, and a plain save never quits. Ctrl-C ends the
@@ -160,6 +163,8 @@ has failed since. That doesn't depend on what the file holds now.
 - A theme has the 18 colors under kitty's names, for random palettes and in random sessions. A failing
   disk, a kill, a power cut, a closed terminal or several editors at once leave the old theme or a
   whole new one. A theme never replaces the palette, even through a link. No test runs kitty itself.
+- Random plain themes are replaced. A file with one line of another kind, or a stray byte, isn't, and
+  nor is one that can't be read or that another editor saves meanwhile.
 - The message stays on a screen of 2 to 48 rows, and each ! on one of 40 to 87 columns.
 - In random sessions, with a disk that fills and someone else editing the file, each edit is saved
   or is printed on the way out. If the session is cut short, the latest colors open from the palette

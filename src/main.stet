@@ -162,6 +162,7 @@ fn State.export(edit self, palette: Palette) {
   name = @theme.export(palette) catch e {
     return match e {
       theme.WouldReplacePalette(_) => @app.tell("Not exported: it would replace the palette")
+      theme.NotPlain(other) => @app.tell("Not exported: {other.name} isn't a plain theme")
       io.Error(error) => @app.tell("Not exported: {error.reason}")
     }
   }

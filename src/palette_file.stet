@@ -15,8 +15,8 @@ pub type PaletteFile {
 
 pub data ChangedElsewhere {}
 
-// How long a save waits for another editor's to finish. No key works in the meantime.
-const wait_for_turn = 3s
+// How long a save or an export waits for another editor's to finish. No key works in the meantime.
+pub const wait_for_turn = 3s
 
 pub fn PaletteFile.open(path: Path) -> PaletteFile {
   claim never uses files except [files.read]

@@ -5,11 +5,13 @@ import io
 import system { Setting }
 import ./palette { Palette, Slot }
 import ./palette_file
+import ./rgb { Rgb }
 
 // `path` is none if the palette's name can't be given an extension.
 pub type Theme { path: Path?, palette_path: Path }
 
 pub data WouldReplacePalette {}
+pub data NotPlain { name: Text }
 
 // These are kitty's color0 to color15.
 const numbered: [Slot; 16] = [
@@ -31,11 +33,28 @@ const numbered: [Slot; 16] = [
   :bright_white,
 ]
 
+const names: List<Text> =
+  ["background", "foreground"] + List.filled_by(numbered.size, number => "color{number}")
+
 fn text_of(palette: Palette) -> Text {
   var text = "background {palette.get(:background).hex()}\n"
   text.add("foreground {palette.get(:foreground).hex()}\n")
   for number, slot in numbered { text.add("color{number} {palette.get(slot).hex()}\n") }
   text
+}
+
+// A plain theme has nothing but colors that an export sets, so replacing it loses nothing else.
+fn is_plain(contents: [u8]) -> Bool {
+  text = contents.utf8() else return false
+
+  // `lines` would pass over a byte order mark.
+  text.replace("\r\n", "\n").split('\n').all(line => is_plain_line(line))
+}
+
+fn is_plain_line(line: Str) -> Bool {
+  if line.bytes.all(byte => byte is ' ' | '\t') { return true }
+  (name, some(rest)) = line.cut(' ') else return false
+  names.any(known => known == name) and Rgb.from_hex(rest[rest.skip(0, " ")..]) is not none
 }
 
 pub fn Theme.beside(palette: Setting) -> Theme {
@@ -47,22 +66,29 @@ pub fn Theme.beside(palette: Setting) -> Theme {
 pub fn Theme.export(self, palette: Palette) -> Text {
   // Its only write is of the whole theme, by a call that leaves the old file or the new one even
   // after a power cut.
-  claim never uses files except [files.read, io.save]
-  claim before io.save(path, data, durable) {
-    @path == path and data == text_of(palette).bytes and durable
+  claim never uses files except [files.read, io.update]
+  claim before io.update(path, _, _, _) {
+    @path == path and last would_replace(path, @palette_path) returned false
   }
 
-  claim if succeeds { io.save returned _ }
-  claim before io.save(path, _, _) { last would_replace(path, @palette_path) returned false }
+  claim if succeeds { io.update returned _ }
 
   path = @path else fail io.error(@palette_path, :invalid)
   if io.stat(path) is none { palette_file.check_folder(path) }
   if would_replace(path, @palette_path) { fail WouldReplacePalette {} }
 
-  io.save(path, text_of(palette))
   shown = path.display()
   (before, after) = shown.cut_last('/')
-  after else before
+  name = after else before
+  io.update(path, wait: palette_file.wait_for_turn, current => {
+    claim succeeds == (current is none or (current is some(contents) and is_plain(contents)))
+    claim if succeeds { result == text_of(palette).bytes }
+
+    if current is some(contents) and not is_plain(contents) { fail NotPlain { name } }
+    text_of(palette).into_bytes()
+  })
+
+  name
 }
 
 // Returns whether saving to `path` would change what's at `other`. Neither has to exist yet.

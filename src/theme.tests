@@ -118,11 +118,12 @@ test "on other disks, a palette in dusk.CONF has a theme of its own" {
   expect io.read_text("dusk.CONF") == dusk
 }
 
-test "a theme that's a hard link to the palette is replaced, and the palette isn't" {
-  io.save("dusk.txt", dusk)
+test "a hard link to the palette is replaced only if it's empty, and the palette never is" {
+  text: Text = each(dusk, "")
+  io.save("dusk.txt", text)
   file_details.make_hard_link("dusk.txt", "dusk.conf")
-  _ = export_from("dusk.txt")
-  expect io.read_text("dusk.conf") == text_of(starter) and io.read_text("dusk.txt") == dusk
+  expect exports() == text.is_empty() and io.read_text("dusk.txt") == text
+  expect io.read_text("dusk.conf") == if text.is_empty() { text_of(starter) } else { text }
 }
 
 // A line of a plain theme, in pieces.
@@ -230,6 +231,22 @@ test "if another editor saves a palette under the theme's name meanwhile, that i
   )
 
   expect io.read_text("dusk.conf") == dusk
+}
+
+test "an export waits up to 3 seconds for another editor's, and no longer" {
+  (busy, is_exported) = each((2900ms, true), (3100ms, false))
+  _ = tasks.all(
+    () => io.update("dusk.conf", _ => {
+      _ = tasks.sleep(1s + busy)
+      copy old_theme.bytes
+    }),
+    () => {
+      _ = tasks.sleep(1s)
+      expect exports() == is_exported
+    },
+  )
+
+  expect found_by_kitty() == if is_exported { text_of(starter) } else { old_theme }
 }
 
 // Sets up no theme, an old one or a link to an old one, and returns what kitty would find.
