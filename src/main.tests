@@ -221,29 +221,59 @@ test "there's no rescue copy of edits that were given up, saved or undone" {
   expect io.list_names(".") == ["dusk.txt"]
 }
 
-// Darkens red and saves it, lets something else replace or remove the file, and closes the
-// terminal.
-fn close_after_change_elsewhere(text: Text?) {
-  io.save("dusk.txt", starter_with())
+// Two seconds in, something else gives the file this text, or removes it.
+fn change_elsewhere(text: Text?) {
+  _ = tasks.sleep(2s)
+  if text is some(theirs) { io.save("dusk.txt", theirs) } else { io.remove("dusk.txt") }
+}
+
+// Types the keys, lets something else replace or remove the file, and closes the terminal.
+fn close_after_change_elsewhere(text: Text?, keys: Str = "lw", start: Str = starter_with()) {
+  io.save("dusk.txt", start)
   Signals.after(3s, :hup)
-  _ = tasks.all(
-    () => run_with("lw"),
-    () => {
-      _ = tasks.sleep(2s)
-      if text is some(theirs) { io.save("dusk.txt", theirs) } else { io.remove("dusk.txt") }
-    },
-  )
+  _ = tasks.all(() => run_with(keys), () => change_elsewhere(text))
 }
 
 test "edits that were saved are rescued if the file has lost them since" {
-  close_after_change_elsewhere(each(some(starter_with()), some("not a palette"), none))
+  close_after_change_elsewhere(starter_with())
   expect io.read_text("dusk.txt.unsaved") == starter_with("#de5851")
   expect Stdout.out.ends_with("# These edits weren't saved:\nred = #de5851\n")
 }
 
-test "there's no rescue copy if something else has changed the file, but kept the edits" {
-  close_after_change_elsewhere("# Theirs\nred = #DE5851\nblue = #0000ff\n")
+test "a file that's missing or can't be opened has lost every color" {
+  close_after_change_elsewhere(each(some("not a palette"), none))
+  expect io.read_text("dusk.txt.unsaved") == starter_with("#de5851")
+  expect Stdout.out.ends_with(starter_with("#de5851").replace("Dusk", "These edits weren't saved:"))
+}
+
+test "saved colors are rescued even if they're the ones that were opened" {
+  theirs: Text? = each(some("red = #123456\n"), none)
+  close_after_change_elsewhere(theirs, each("lwuw", "lwLw", "Mwuw", "w"), "red = #cc3333\n")
+  expect io.read_text("dusk.txt.unsaved").starts_with("red = #cc3333\n")
+  expect Fs.files.get("dusk.txt")?.utf8_lossy() == theirs
+}
+
+test "so is a color that was saved but never nudged" {
+  close_after_change_elsewhere(starter_with("#de5851").replace("#6fa04a", "#00ff00"))
+  expect io.read_text("dusk.txt.unsaved").contains("\nred = #de5851\ngreen = #6fa04a\n")
+  expect Stdout.out.ends_with("# These edits weren't saved:\ngreen = #6fa04a\n")
+}
+
+test "there's no rescue copy if something else has changed the file, but kept the colors" {
+  close_after_change_elsewhere(
+    each(starter_with("#de5851") + "# Theirs\n", "# Theirs\nred = #DE5851\n")
+  )
+
   expect io.list_names(".") == ["dusk.txt"]
+}
+
+test "nor is there one if nothing was saved and nothing is unsaved" {
+  close_after_change_elsewhere(
+    each(some("red = #123456\n"), none),
+    each("", "lu"),
+    "red = #cc3333\n",
+  )
+  expect not io.exists("dusk.txt.unsaved")
 }
 
 test "a save that fails says why, and doesn't quit" {
