@@ -11,6 +11,7 @@ import ./main as program
 import ./mends
 import ./pair { Pair }
 import ./palette { Palette, Slot }
+import ./rgb { Rgb }
 
 with Env = FakeEnv { vars: Map(), arguments: ["dusk.txt"] },
   Fs, Disk, FileInfo, FileControl = FakeDisk.new(),
@@ -38,8 +39,19 @@ table Step           | keys: Str {
   ctrl_c             | "\x03"
   edit_elsewhere     | ""
   revert_elsewhere   | ""
+  recolor_elsewhere  | ""
+  damage_elsewhere   | ""
+  remove_elsewhere   | ""
   fill_or_clear_disk | ""
 }
+
+const changes_elsewhere: List<Step> = [
+  :edit_elsewhere,
+  :revert_elsewhere,
+  :recolor_elsewhere,
+  :damage_elsewhere,
+  :remove_elsewhere,
+]
 
 // What ends the editor, if it's still open after the last step. Where hangups are ignored, as under
 // nohup, a closed terminal only ends the input.
@@ -77,9 +89,12 @@ type Model {
   draft: Draft = Draft.new(Palette.starter()),
   chosen: Slot = :red,
   saved: Palette = Palette.starter(),
+  has_saved: Bool = false,
   // The colors that saves have failed to write, since the last that succeeded.
   attempts: List<Palette> = [],
-  file: Text = file_text(0, Palette.starter()),
+  file: Text? = file_text(0, Palette.starter()),
+  // What the file opens as, unless it's missing or damaged.
+  in_file: Palette? = Palette.starter(),
   theme: Text? = none,
   revisions: Int = 0,
   is_changed_elsewhere: Bool = false,
@@ -91,12 +106,15 @@ type Model {
 fn Model.follow(edit self, step: Step) {
   has_edits = not @edited().is_empty()
   match step {
-    :edit_elsewhere | :revert_elsewhere => {
-      @revisions += 1
-      @file =
-        file_text(@revisions, if step is :edit_elsewhere { @saved } else { Palette.starter() })
-      @is_changed_elsewhere = true
+    :edit_elsewhere => @write_elsewhere(@saved)
+    :revert_elsewhere => @write_elsewhere(Palette.starter())
+    :recolor_elsewhere => {
+      // Red is the first to be changed, and then come colors that may never have been edited.
+      slot = Slot.all[(Int(Slot.red) + 5 * @revisions) % Slot.all.size]
+      @write_elsewhere(@saved.with_color(slot, Rgb(0x123456)))
     }
+    :damage_elsewhere => (@file, @in_file, @is_changed_elsewhere) = ("red = #12\n", none, true)
+    :remove_elsewhere => (@file, @in_file, @is_changed_elsewhere) = (none, none, false)
     :fill_or_clear_disk => @is_disk_full = not @is_disk_full
     :ctrl_c if not has_edits or @question == :quit => @exit_code = 130
     else => match (@question.take(), step) {
@@ -123,6 +141,16 @@ fn Model.follow(edit self, step: Step) {
   }
 }
 
+fn Model.write_elsewhere(edit self, colors: Palette) {
+  @revisions += 1
+  (@file, @in_file, @is_changed_elsewhere) = (file_text(@revisions, colors), colors, true)
+}
+
+// Returns the present colors that the file wouldn't open with.
+fn Model.lacking(self) -> List<Slot> {
+  Slot.all.filter(slot => @in_file?.get(slot) != @draft.palette.get(slot))
+}
+
 fn Model.offers(self) -> List<mends.Mend> {
   second: Slot = if @chosen is :background { :foreground } else { @chosen }
   mends.offers(@draft, Pair { first: :background, second })
@@ -143,7 +171,8 @@ fn Model.write(edit self) -> Bool {
   }
 
   @attempts.clear()
-  (@file, @saved, @is_changed_elsewhere) = (text, @draft.palette, false)
+  (@file, @in_file, @is_changed_elsewhere) = (text, @draft.palette, false)
+  (@saved, @has_saved) = (@draft.palette, true)
   true
 }
 
@@ -152,12 +181,10 @@ fn Model.edited(self) -> List<Slot> {
   Slot.all.filter(slot => versions.any(version => version.get(slot) != @saved.get(slot)))
 }
 
-// Returns the colors that are printed at the end. If the editor is cut short with everything saved,
-// they're those that the file no longer has.
+// Returns the colors that are printed at the end. If the editor is cut short after a save, with
+// nothing edited since, they're those that the file no longer has.
 fn Model.left_over(self) -> List<Slot> {
-  if @exit_code is not none or not @edited().is_empty() { return @edited() }
-  in_file = Document.parse(@file).palette()
-  Slot.all.filter(slot => in_file.get(slot) != @draft.palette.get(slot))
+  if @exit_code is none and @has_saved and @edited().is_empty() { @lacking() } else { @edited() }
 }
 
 fn Model.unsaved_report(self) -> Text {
@@ -169,7 +196,8 @@ fn Model.unsaved_report(self) -> Text {
 
 // Returns all that the folder should hold at the end.
 fn Model.files(self) -> Map<Text, Text> {
-  var files: Map<Text, Text> = Map.of_pairs([("dusk.txt", @file)])
+  var files = Map<Text, Text>()
+  if @file is some(file) { files["dusk.txt"] = file }
   if @theme is some(theme) { files["dusk.conf"] = theme }
   if @exit_code is none and not @left_over().is_empty() and not @is_disk_full {
     files["dusk.txt.unsaved"] = file_text(0, @draft.palette)
@@ -185,23 +213,32 @@ fn play(steps: [Step]) -> Model {
   for step in steps {
     if model.exit_code is not none { return model }
     model.follow(step)
-    match step {
-      :edit_elsewhere | :revert_elsewhere => Fs.files["dusk.txt"] = copy model.file.bytes
-      :fill_or_clear_disk => Fs.free_bytes = if model.is_disk_full { 0 } else { 1_000_000 }
-      else => {}
+    if step is :fill_or_clear_disk {
+      Fs.free_bytes = if model.is_disk_full { 0 } else { 1_000_000 }
+    } else if changes_elsewhere.has(step) {
+      if model.file is some(text) {
+        Fs.write_file("dusk.txt", text)
+      } else {
+        io.remove("dusk.txt")
+        if model.is_disk_full { Fs.free_bytes = 0 }
+      }
     }
 
     _ = tasks.sleep(1s)
-    expect io.read_text("dusk.txt") == model.file
+    expect Fs.files.get("dusk.txt")?.utf8_lossy() == model.file
     expect Fs.files.get("dusk.conf")?.utf8_lossy() == model.theme
   }
 
   model
 }
 
+fn opens_as(text: Str, colors: Palette) -> Bool {
+  (Document.parse(text).palette() catch _ { return false }) == colors
+}
+
 fn check_session(steps: [Step], cut: Cut = :terminate) {
   run_as_written()
-  io.save("dusk.txt", Model {}.file)
+  io.save("dusk.txt", file_text(0, Palette.starter()))
 
   // The fakes only deliver what was scheduled before the editor began to wait. There's a step each
   // second, and then the cut, in case the editor is still open.
@@ -231,11 +268,11 @@ fn check_session(steps: [Step], cut: Cut = :terminate) {
   files = Map.of(io.list_names("."), name => (name, io.read_text("./{name}")))
   expect files == model.files()
 
-  // Unless the user ended the editor, the latest colors open from one of the files.
-  if model.exit_code is none and not model.is_disk_full {
-    expect files.any(
-      (name, text) => name != "dusk.conf" and Document.parse(text).palette() == model.draft.palette
-    )
+  // Unless the user ended the editor, the latest colors open from one of the files. Colors that
+  // were only looked at aren't the user's to keep.
+  is_users = model.has_saved or model.draft.palette != Palette.starter()
+  if model.exit_code is none and not model.is_disk_full and is_users {
+    expect files.any((_, text) => opens_as(text, model.draft.palette))
   }
 
   // With no copy, what's printed after the screen has closed is all that's left of the edits.
@@ -260,6 +297,19 @@ test "however the editor is cut short, even at a question, the edits are rescued
 test "saved edits that something else has undone are rescued, unless the user quits" {
   set_time_limit(120s)
   check_session([:darken, :save, :revert_elsewhere, each(Step.all)], each(Cut.all))
+}
+
+test "after any saves and any change elsewhere, the colors are in the file or in a copy" {
+  set_time_limit(120s)
+  history: List<Step> = each(
+    [],
+    [:save],
+    [:darken, :save],
+    [:darken, :save, :undo, :save],
+    [:edit_elsewhere, :save, :yes],
+  )
+
+  check_session(history + [each(changes_elsewhere)], :hangup)
 }
 
 test "mended colors are saved, undone and rescued like any others" {
