@@ -12,7 +12,7 @@ None.
 6. What I save opens again as the same colors, and saving never damages my file.
 7. My edits aren't thrown away without my being told.
 8. If the terminal closes, my latest colors are in the palette or in a rescue copy, whenever its
-   folder can be written.
+   folder can be written. If I haven't saved and nothing is unsaved, there's no copy.
 9. A rescue copy never replaces a file, and my palette changes only when I save.
 10. A mend that I take does just what its offer said, for every vision, and changes no other color.
 11. `M` never harms a pair, and one undo takes all of it back exactly.

@@ -57,7 +57,9 @@ as they were.
 ## If the terminal closes
 If a closed terminal or a signal ends the editor with unsaved colors, it writes a rescue copy beside
 the palette: dusk.txt.unsaved, or else the number after the highest, as in dusk.txt.unsaved2. The
-copy holds just what `w` would have written, so you can open it or rename it over the palette.
+copy holds just what `w` would have written, so you can open it or rename it over the palette. Once
+you've saved, there's also a copy if the file no longer opens as your present colors, edited or not.
+
 Opening the palette names its highest-numbered copy. The editor never loads or removes one by
 itself, and writes none for edits that you give up at the quit question.
 
@@ -135,11 +137,11 @@ has failed since. That doesn't depend on what the file holds now.
   editor just when no color is unsaved, or at the quit question. Quitting doesn't look at the file,
   so you aren't asked about saved colors that something else has overwritten.
 - **Rescue copies.** If the screen closes with unsaved colors, and you didn't quit, the editor tries
-  to write a copy, with the text that a save would have written. It tries none if you quit. A copy is
-  written by a library call that refuses a name that's taken, and the editor writes no files but
-  saves, themes and copies. That a hangup or a signal closes the screen, the copy's name and the
-  printing of edits are only tested. So is rescuing saved colors that something else has overwritten,
-  which misses any color that's the same as when you opened the palette (see REVIEWS.md).
+  to write a copy, with the text that a save would have written. With nothing unsaved, it tries one
+  just if you've saved and it then finds that the file lacks any of your colors. It tries none if you
+  quit. A copy is written by a library call that refuses a name that's taken, and the editor writes no
+  files but saves, themes and copies. That a hangup or a signal closes the screen, reading the file's
+  colors, the copy's name and the printing of edits are only tested.
 
 ## What's only tested
 - Contrast and ΔE match published values. All 16 million colors survive the trip through hue,
@@ -168,7 +170,7 @@ has failed since. That doesn't depend on what the file holds now.
 - The message stays on a screen of 2 to 48 rows, and each ! on one of 40 to 87 columns.
 - In random sessions, with a disk that fills and someone else editing the file, each edit is saved
   or is printed on the way out. If the session is cut short, the latest colors open from the palette
-  or a copy, unless the disk is full. The other person in these sessions never brings in a new color.
+  or a copy, unless the disk is full. The other person may recolor, damage or remove the file.
 - Each signal that Stet can catch, and would end the editor, leaves a copy. So does closing a real
   terminal, and SIGTERM on one that has stalled. Editors that close together each get their own
   copy, and a power cut leaves a whole copy or none.

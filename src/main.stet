@@ -238,6 +238,13 @@ fn State.leave_unsaved(self) {
       and (not @app.unsaved().is_empty()
         or any PaletteFile.lacks(_, _) returned lost { not lost.is_empty() }))
 
+  // Once there's been a save, it takes the file's having every color to go without a copy.
+  claim if @exit_code is none and @app.unsaved().is_empty() {
+    PaletteFile.lacks called == @file.has_saved
+  }
+
+  claim before PaletteFile.lacks(_, palette) { palette == @app.draft.palette }
+
   // The copy has what a save would have written.
   claim before Copies.add(_, text) { text == @file.document.text_with(@app.draft.palette) }
 
@@ -247,7 +254,10 @@ fn State.leave_unsaved(self) {
   var unsaved = @app.unsaved()
 
   // Something else may have overwritten what was saved, and then only the screen had it.
-  if unsaved.is_empty() and @exit_code is none { unsaved = @file.lacks(@app.palette()) }
+  if unsaved.is_empty() and @exit_code is none and @file.has_saved {
+    unsaved = @file.lacks(@app.palette())
+  }
+
   if unsaved.is_empty() { return }
 
   note = if @exit_code is none {

@@ -11,6 +11,7 @@ pub type PaletteFile {
   // The texts of the saves that have failed since then. Any of them may have reached the file.
   attempts: List<Text> = [],
   pub readonly document: Document,
+  pub readonly has_saved: Bool = false,
 }
 
 pub data ChangedElsewhere {}
@@ -49,7 +50,10 @@ pub fn PaletteFile.save(edit self, palette: Palette, overwrites: Bool) {
   claim never uses files except [io.update]
   claim before io.update(path, _, _, _) { path == old @path }
   claim if succeeds {
-    io.update returned _ and @text == (old @document).text_with(palette) and @attempts.is_empty()
+    io.update returned _
+      and @text == (old @document).text_with(palette)
+      and @attempts.is_empty()
+      and @has_saved
   }
 
   // A failure never passes someone else's text off as its own.
@@ -85,21 +89,29 @@ pub fn PaletteFile.save(edit self, palette: Palette, overwrites: Bool) {
 
   @text = text
   @attempts.clear()
+  @has_saved = true
 }
 
-// Returns the colors of `palette` that have been edited since the file was opened, and that the
-// file doesn't have now. A file that can't be opened has none of them.
+// Returns the colors of `palette` that the file wouldn't open with now. A file that's missing or
+// can't be opened has none of them.
 pub fn PaletteFile.lacks(self, palette: Palette) -> List<Slot> {
   claim never uses files except [files.read]
+  claim every slot: Slot {
+    result.has(slot)
+      != any PaletteFile.read_colors returned some(current) {
+        current.get(slot) == palette.get(slot)
+      }
+  }
 
-  opened = @document.palette()
-  edited = Slot.all.filter(slot => palette.get(slot) != opened.get(slot))
+  current = @read_colors()
+  Slot.all.filter(slot => current?.get(slot) != palette.get(slot))
+}
 
+fn PaletteFile.read_colors(self) -> Palette? {
   // Reading a named pipe again would wait for a writer.
-  if edited.is_empty() { return [] }
-
-  current = Document.parse(io.read_text(@path)).palette() catch _ { return edited }
-  edited.filter(slot => palette.get(slot) != current.get(slot))
+  is_file = (io.stat(@path)?.kind == :file) catch _ { false }
+  if not is_file { return none }
+  Document.parse(io.read_text(@path)).palette() catch _ { none }
 }
 
 fn PaletteFile.is_own(self, bytes: [u8]) -> Bool {

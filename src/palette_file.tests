@@ -83,6 +83,31 @@ test "a file that has been removed is written again" {
   expect on_disk() == with_red(1)
 }
 
+test "the file lacks just the colors that it wouldn't open with" (first: Palette, second: Palette) {
+  file = opened()
+  io.save("dusk", Document.parse("").text_with(first))
+  expect file.lacks(first).is_empty()
+  expect file.lacks(second) == Slot.all.filter(slot => first.get(slot) != second.get(slot))
+}
+
+type Loss = removed | damaged | not_text | unreadable | folder | pipe
+
+test "a file that's missing or can't be opened lacks every color, even the starter's" {
+  file = opened()
+  loss = each(Loss.all)
+  if loss is :removed | :folder | :pipe { io.remove("dusk") }
+  match loss {
+    :removed => {}
+    :damaged => io.save("dusk", original + "green\n")
+    :not_text => io.save("dusk", concat([original, "# ", [0xff]]))
+    :unreadable => file_details.chmod("dusk", 0o200)
+    :folder => io.make_folders("dusk")
+    :pipe => file_details.make_pipe("dusk", 0o600)
+  }
+
+  expect file.lacks(with_red(0xcc3333)) == Slot.all
+}
+
 test "if two editors save at once, one succeeds and the other is told" {
   file = opened()
   saved = simulate(only: [], () => tasks.map_index(2, editor => {
