@@ -32,13 +32,18 @@ fn screen_at(time: Duration, keys: Str) -> Text {
     () => run_with(keys),
     () => {
       _ = tasks.sleep(time)
-      var pane = tui.Pane.new(80, 24, 0)
-      _ = pane.push(Stdout.out[start..])
-      pane.frame(0).text()
+      screen_since(start)
     },
   )
 
   shown
+}
+
+// Returns what the output from this byte on has drawn.
+fn screen_since(start: Size) -> Text {
+  var pane = tui.Pane.new(80, 24, 0)
+  _ = pane.push(Stdout.out[start..])
+  pane.frame(0).text()
 }
 
 fn saved() -> Text { io.read_text("dusk.txt") }
@@ -308,6 +313,52 @@ test "the header stops saying so once a save succeeds" {
   Stdin.after(3s, "qy")
   screen = screen_at(2s, "lwuw")
   expect screen.contains("Saved.") and screen.starts_with(" dusk.txt")
+}
+
+test "if the folder has gone, a failed save leaves even saved colors unsaved" {
+  Env.arguments = ["themes/dusk.txt"]
+  io.make_folders("themes")
+  io.save("themes/dusk.txt", "red = #cc3333\n")
+  for at, keys in ["w", each("q", "\x03"), "y"] { Stdin.after(3s + 1s * at, keys) }
+  _ = tasks.all(
+    () => run_with("lw"),
+    () => {
+      _ = tasks.sleep(2s)
+      io.remove_tree("themes")
+      _ = tasks.sleep(1500ms)
+      expect screen_since(0).starts_with(" (edited) ") and screen_since(0).contains("\n Not saved")
+      _ = tasks.sleep(1s)
+      expect screen_since(0).contains("quit without saving")
+    },
+  )
+
+  expect Stdout.out.contains("\nred = #c43131\n")
+}
+
+test "after going back from the overwrite question, just the colors that the file lacks are unsaved" {
+  (theirs, is_lost) = each(("red = #123456\n", true), ("red = #c43131\n# Theirs\n", false))
+  io.save("dusk.txt", "red = #cc3333\n")
+  for at, keys in ["w", "\x1b", "q"] { Stdin.after(3s + 1s * at, keys) }
+  Stdin.after(6s, "y")
+  _ = tasks.all(
+    () => run_with("lw"),
+    () => {
+      change_elsewhere(theirs)
+      _ = tasks.sleep(1500ms)
+      expect screen_since(0).contains("Something else has changed the file.")
+      _ = tasks.sleep(1s)
+      expect screen_since(0).starts_with(if is_lost { " (edited) dusk.txt" } else { " dusk.txt" })
+      _ = tasks.sleep(1s)
+      expect if is_lost {
+        screen_since(0).contains("quit without saving")
+      } else {
+        Terminal.mode is :normal
+      }
+    },
+  )
+
+  expect saved() == theirs and Stdout.out.contains("weren't saved") == is_lost
+  expect Stdout.out.ends_with("# These edits weren't saved:\nred = #c43131\n") == is_lost
 }
 
 test "once the disk has recovered from a failed save, the next one doesn't blame anyone else" {
