@@ -136,6 +136,14 @@ fn State.carry_out(edit self, request: Request) {
   }
 
   claim after PaletteFile.save(_, _, _) failed io.Error(_) { App.mark_failed called }
+
+  // Whether it fails or asks, each color that the file then lacks is left unsaved.
+  claim after PaletteFile.save(_, palette, _) failed _ {
+    any PaletteFile.lacks(_, wanted) returned lacking {
+      wanted == palette and every slot in lacking { @app.in_doubt.has(slot) }
+    }
+  }
+
   claim if request is :quit | :interrupt { ui.quit called }
   claim if ui.quit called { @exit_code is not none } else { @exit_code == old @exit_code }
   claim @app.draft == old @app.draft

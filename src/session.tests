@@ -92,6 +92,8 @@ type Model {
   has_saved: Bool = false,
   // The colors that saves have failed to write, since the last that succeeded.
   attempts: List<Palette> = [],
+  // The colors that the file lacked when a save failed or asked, since the last that succeeded.
+  found_lacking: List<Slot> = [],
   file: Text? = file_text(0, Palette.starter()),
   // What the file opens as, unless it's missing or damaged.
   in_file: Palette? = Palette.starter(),
@@ -160,6 +162,7 @@ fn Model.offers(self) -> List<mends.Mend> {
 fn Model.save_or_ask(edit self, question: Question) -> Bool {
   if not @is_changed_elsewhere { return @write() }
   @question = question
+  @found_lacking += @lacking()
   false
 }
 
@@ -167,10 +170,12 @@ fn Model.write(edit self) -> Bool {
   text = file_text(0, @draft.palette)
   if @is_disk_full and text != @file {
     @attempts.push(@draft.palette)
+    @found_lacking += @lacking()
     return false
   }
 
   @attempts.clear()
+  @found_lacking.clear()
   (@file, @in_file, @is_changed_elsewhere) = (text, @draft.palette, false)
   (@saved, @has_saved) = (@draft.palette, true)
   true
@@ -178,7 +183,9 @@ fn Model.write(edit self) -> Bool {
 
 fn Model.edited(self) -> List<Slot> {
   versions = @attempts + [@draft.palette]
-  Slot.all.filter(slot => versions.any(version => version.get(slot) != @saved.get(slot)))
+  Slot.all.filter(slot => {
+    @found_lacking.has(slot) or versions.any(version => version.get(slot) != @saved.get(slot))
+  })
 }
 
 // Returns the colors that are printed at the end. If the editor is cut short after a save, with
@@ -355,6 +362,14 @@ test "every answer to every question, whatever stands in the way of a save" {
 
   // The last nudge shows whether the editor is still open.
   check_session([:darken, obstacle, request, each(Step.all), :yes, :darken])
+}
+
+test "once a save has found that the file lacks a color, quitting asks, whatever was done to it" {
+  set_time_limit(120s)
+  history: List<Step> = each([], [:darken], [:darken, :save])
+  setback: List<Step> = each([:save, :enter], [:fill_or_clear_disk, :save, :yes])
+  ending: List<Step> = each([:quit, :yes], [:undo, :ctrl_c, :ctrl_c], [:save, :yes, :quit])
+  check_session(history + [each(changes_elsewhere)] + setback + ending)
 }
 
 test "after a save fails, quitting asks until one succeeds" {
