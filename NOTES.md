@@ -22,6 +22,7 @@ None.
     for it.
 14. Kitty never finds half a theme, even if an export fails or is cut short.
 15. An export never replaces anything but a plain theme.
+16. Once a save has found that the file lacks my colors, the editor doesn't quit without asking.
 
 ## Other rules
 - Total color blindness isn't simulated. It makes equally bright hues look alike, against rule 2.
@@ -55,13 +56,18 @@ None.
 - If something else has changed the file, saving asks first. Overwriting drops all of that change.
   A save that was asked for on the way out then quits, unless it fails or you go back.
 - Quitting doesn't look at the file. So it doesn't ask about colors that were saved, and then
-  overwritten by something else. If the editor is cut short, those colors are rescued.
+  overwritten by something else, unless a save has found that out. If the editor is cut short, those
+  colors are rescued.
 - Saving follows a symbolic link, but other hard links keep the old colors.
 - The editor makes no folders. A palette whose folder is missing, even at the far end of a link, is
   refused before the screen opens, with an error that names the folder, and exit code 1.
 - A save or an export waits up to 3 seconds for another editor's write of that file, and then fails.
 - A save that fails may still have replaced the file. So the colors that it would have changed count
   as unsaved, even if they're undone, until a save succeeds. The header says "(edited)" meanwhile.
+- When a save fails or asks to overwrite, the same goes for each color that the file wouldn't then
+  open with. The quit question counts those as edited, and they're printed with the edits.
+- For that rule and for rescue copies, a file that's missing or can't be opened has none of my colors,
+  even those that are the starter's. Nor has a pipe or a device.
 - With unsaved edits, q and Ctrl-C ask first, and a second Ctrl-C quits. Edits that are given up or
   cut short are printed as lines of a palette file, after a comment that names the rescue copy or
   says why there's none.

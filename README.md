@@ -94,8 +94,9 @@ apply to all of the rules below:
 - The palette should be saved only when you ask, and never by another action such as a nudge or `e`.
   That's only tested.
 
-A color is **unsaved** if it differs from what this editor last opened or saved, or if a save of it
-has failed since. That doesn't depend on what the file holds now.
+A color is **unsaved** if it differs from what this editor last opened or saved, or did when a save
+failed. It's also unsaved if the file lacked it when a save failed or asked to overwrite. After such
+a save, it stays unsaved until one succeeds. Reading which colors the file has is only tested.
 
 - **Warnings.** Every pair that scores under its threshold for any vision is in the list, whichever
   vision is previewed. Each warning gives its pair's worst score, which is under the threshold. Two
@@ -121,7 +122,8 @@ has failed since. That doesn't depend on what the file holds now.
   pair stays until you press an arrow, select a warning, or undo or redo a third color's edit.
 - **Saving.** A save that you ask for is tried, with your real colors. The preview makes no
   difference to them, or to any edit. If the save fails, it either asks to overwrite or leaves the
-  colors unsaved. Turning the colors into text, and reading that back, are only tested.
+  edits unsaved. Either way it looks at the file, and leaves each color that it lacks unsaved.
+  Turning the colors into text, and reading that back, are only tested.
 - **Other people's changes.** If a save finds that something else has changed the file, and that
   change would be lost, it goes ahead only after a yes. A change that another program makes in the
   instant before the file is replaced can still be lost.
@@ -135,13 +137,14 @@ has failed since. That doesn't depend on what the file holds now.
   save that succeeded. Nothing but a successful save marks colors as saved. "Save and quit" quits once
   the save succeeds, even if it had to ask to overwrite, and a plain save never quits. Ctrl-C ends the
   editor just when no color is unsaved, or at the quit question. Quitting doesn't look at the file,
-  so you aren't asked about saved colors that something else has overwritten.
+  so you aren't asked about saved colors that something else has overwritten, unless a save has found
+  that out.
 - **Rescue copies.** If the screen closes with unsaved colors, and you didn't quit, the editor tries
   to write a copy, with the text that a save would have written. With nothing unsaved, it tries one
   just if you've saved and it then finds that the file lacks any of your colors. It tries none if you
   quit. A copy is written by a library call that refuses a name that's taken, and the editor writes no
-  files but saves, themes and copies. That a hangup or a signal closes the screen, reading the file's
-  colors, the copy's name and the printing of edits are only tested.
+  files but saves, themes and copies. That a hangup or a signal closes the screen, the copy's name and
+  the printing of edits are only tested.
 
 ## What's only tested
 - Contrast and ΔE match published values. All 16 million colors survive the trip through hue,

@@ -15,7 +15,8 @@ pub type App {
   pub readonly file_name: Text,
   // The colors as they were last opened or saved.
   pub readonly saved: Palette,
-  // A save that fails may still have replaced the file, so it may not have `saved`'s colors here.
+  // The file may not have `saved`'s colors here. A save that failed may still have replaced them,
+  // or may have found that the file lacks them.
   pub readonly in_doubt: List<Slot> = [],
   pub readonly dialog: Dialog? = none,
   pub readonly chosen: Slot = :red,
@@ -326,6 +327,15 @@ pub fn App.mark_failed(edit self, message: Str) {
 
   @in_doubt = @unsaved()
   @message = message
+}
+
+// These colors stay unsaved until a save succeeds, whatever is done to them.
+pub fn App.mark_lacking(edit self, lacking: [Slot]) {
+  claim every slot: Slot {
+    @in_doubt.has(slot) == ((old @in_doubt).has(slot) or lacking.has(slot))
+  }
+
+  @in_doubt = Slot.all.filter(slot => @in_doubt.has(slot) or lacking.has(slot))
 }
 
 // Shows a message, and changes nothing else.

@@ -156,6 +156,7 @@ fn State.carry_out(edit self, request: Request) {
   }
 
   @file.save(save.palette, save.overwrites) catch e {
+    @app.mark_lacking(@file.lacks(save.palette))
     return match e {
       palette_file.ChangedElsewhere(_) => @app.ask_to_overwrite(save.then_quits)
       io.Error(error) => @app.mark_failed("Not saved: {error.reason}")

@@ -192,6 +192,7 @@ test "the edits are rescued if the terminal closes while a save waits for anothe
     () => {
       _ = run_with("lw")
       expect io.read_text("dusk.txt.unsaved") == starter_with("#de5851")
+      expect Stdout.out.ends_with("# These edits weren't saved:\nred = #de5851\n")
     },
     () => stall_a_save(1h),
   )

@@ -103,7 +103,8 @@ pub fn PaletteFile.lacks(self, palette: Palette) -> List<Slot> {
       }
   }
 
-  current = @read_colors()
+  // A signal that has canceled a save would otherwise make a sound file look unreadable.
+  current = as_cleanup(() => @read_colors())
   Slot.all.filter(slot => current?.get(slot) != palette.get(slot))
 }
 
