@@ -135,6 +135,20 @@ test "a pair stays side by side while it's mended, and then n goes on from where
   expect screen_after(mend + "n").contains("(2 of ") and screen_after(mend + "p").contains("(1 of ")
 }
 
+test "once the selected warning is mended, n and p go on from the place that it would have" {
+  set_time_limit(120s)
+  (typed, next, previous): (Text, Str, Str) = each(
+    ("nnnnm1", "blue/magenta", "br.blue/br.magenta"),
+    ("nnnnnm1", "yellow/br.green", "white/br.cyan"),
+    ("n".repeat(9) + "M", "red on bg", "blue/magenta"),
+    ("n".repeat(15) + "m1", "blue/cyan", "cyan/white"),
+    ("nm1", "red/green", "foreground/br.white"),
+  )
+
+  expect ui.highlighted_text(frame_after(typed + "n")).starts_with("{next} ")
+  expect ui.highlighted_text(frame_after(typed + "p")).starts_with("{previous} ")
+}
+
 test "with no warning selected, x keeps a color beside the background while either is tuned" {
   for (typed, chosen, pair) in [
     ("xl", "background #17191e", "background | red"),
