@@ -2,6 +2,7 @@
 // color formulas and `is_often_meant` with the editor.
 import extra/term_ui as ui
 import extra/tui { Frame }
+import ./app { Action, App }
 import ./contrast
 import ./difference
 import ./hsl { Hsl }
@@ -48,9 +49,7 @@ fn Scores.share_of_passing(self) -> F64 {
   if @first is :background { F64(@worst() - 100) / 350.0 } else { F64(@worst()) / 100.0 }
 }
 
-fn Scores.is_meant(self, colors: Palette) -> Bool {
-  Pair { first: @first, second: @second }.is_often_meant(colors)
-}
+fn Scores.is_meant(self, colors: Palette) -> Bool { @pair().is_often_meant(colors) }
 
 fn Scores.names(self) -> Text {
   if @first is :background { "{@second.label} on bg" } else { "{@first.label}/{@second.label}" }
@@ -67,6 +66,8 @@ fn Scores.warning_line(self) -> Text {
 
   "{@names()} {problem} {@text(@worst())} {readers}"
 }
+
+fn Scores.pair(self) -> Pair { Pair { first: @first, second: @second } }
 
 fn plain_ranking(colors: Palette) -> List<Scores> {
   var found = List<Scores>()
@@ -150,6 +151,87 @@ test "n brings any warning into view on a small screen, with each vision's score
     expect words_from(frame, border + 1, top + at)
       == "{Vision.all[at].label}{sample} {scores.text(score)}{mark}"
   }
+}
+
+// Returns the pair that's `step` places from the selected one, which was selected in `earlier`. If
+// it's no longer warned, it's put back in the list as it was then.
+fn plain_neighbor(colors: Palette, selected: Pair, earlier: Palette, step: Int) -> Pair {
+  var rows = List<(Scores, Bool)>()
+  for at, first in Slot.all {
+    for second in Slot.all[at + 1..] {
+      scores = Scores(colors, first, second)
+      if scores.troubled() > 0 {
+        rows.push((scores, scores.is_meant(colors)))
+      } else if scores.pair() == selected {
+        rows.push((Scores(earlier, first, second), scores.is_meant(earlier)))
+      }
+    }
+  }
+
+  rows.sort_by(((scores, is_meant)) => (is_meant, scores.share_of_passing()))
+  row = rows.find_where(((scores, _)) => scores.pair() == selected) else panic("it's in the list")
+  rows[(row + step).floor_mod(rows.size)].0.pair()
+}
+
+type Start = starter | colorful(seed: u32) | few_colors(choices: [u8; 18])
+
+fn Start.palette(self) -> Palette {
+  match self {
+    :starter => Palette.starter()
+    :colorful(seed) => colorful_palette(seed)
+    // Many of these pairs tie.
+    :few_colors(choices) => {
+      var colors = Palette.starter()
+      for at, choice in choices {
+        colors.colors[at] = Palette.starter().colors[(at + choice) % 6]
+      }
+
+      colors
+    }
+  }
+}
+
+// Turning over a pair's other color can make the background light, which changes what's dimmed.
+type Change = nothing | mend | lighten(steps: u8) | darken(steps: u8) | turn_over | undo
+
+fn Change.actions(self) -> List<Action> {
+  match self {
+    :nothing => []
+    :mend => [:offer_mends, :take_offer(1)]
+    :lighten(steps) => List.filled(1 + steps % 8, Action.raise(:lightness))
+    :darken(steps) => List.filled(1 + steps % 8, Action.lower(:lightness))
+    :turn_over => [:switch_sides] + List.filled(25, Action.raise(:lightness))
+    :undo => [:undo]
+  }
+}
+
+fn check_steps(start: Palette, presses: Int, turns: [(Change, Bool)]) {
+  var app = App.new(start, "dusk.txt"), earlier = start
+  if app.warnings().is_empty() { return }
+  for _ in 0..presses { _ = app.apply(:next_warning) }
+  for (change, is_forward) in turns {
+    selected = app.compared()
+    for action in change.actions() { _ = app.apply(action) }
+    _ = app.apply(if is_forward { :next_warning } else { :previous_warning })
+    expect app.compared()
+      == plain_neighbor(app.palette(), selected, earlier, if is_forward { 1 } else { -1 })
+    if app.warnings().any(warning => warning.pair == app.compared()) { earlier = app.palette() }
+  }
+}
+
+test "whatever is edited in between, n and p never pass over a warning" (
+  start: Start,
+  presses: u8,
+  turns: [(Change, Bool); 3],
+) {
+  set_time_limit(120s)
+  check_steps(start.palette(), 1 + presses % 32, turns)
+}
+
+test "nor do they after any of the starter's warnings is cleared" {
+  set_time_limit(120s)
+  change = each(Change.mend, Change.turn_over)
+  check_steps(Palette.starter(), each(1..=21), [(change, each(true, false))])
 }
 
 test "the swatches and the tuner give the real colors' numbers, under any preview" (
