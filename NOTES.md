@@ -23,11 +23,13 @@ None.
 14. Kitty never finds half a theme, even if an export fails or is cut short.
 15. An export never replaces anything but a plain theme.
 16. Once a save has found that the file lacks my colors, the editor doesn't quit without asking.
+17. `n` and `p` never pass over a listed warning.
 
 ## Other rules
 - Total color blindness isn't simulated. It makes equally bright hues look alike, against rule 2.
 - Warnings are ranked by how far their worst score is from passing, as a share of the way from
-  identical colors to the threshold. That puts contrast and ΔE on one scale.
+  identical colors to the threshold. That puts contrast and ΔE on one scale. Warnings that tie are in
+  the order of the swatches.
 - The pairs that come last, dimmed, are a color and its bright version, and the black or white that
   usually matches the background or the foreground. In a dark palette, black matches the background
   and the two whites match the foreground, and in a light one it's the other way round. A match with
@@ -47,6 +49,8 @@ None.
 - The line of keys has two spaces between its entries. It leaves out undo under 88 columns, and has
   only save, help and quit under 80.
 - A selected pair stays side by side until Esc or another warning, even once it's been mended.
+- `n` and `p` go on from where the selected warning is now. If it's no longer listed, they go on from
+  the place that it would have, with the score and dimming that it had when I selected it.
 - With no warning selected, x keeps the pair on show, and switches between its colors. That lasts
   until an arrow, a warning, or an undo or redo that chooses a third color. Otherwise the chosen
   color is beside the background, and the background is beside the foreground.

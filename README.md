@@ -105,6 +105,9 @@ a save, it stays unsaved until one succeeds. Reading which colors the file has i
 - **Their order.** The worst comes first, except that the dimmed pairs come last. Those are pairs
   that are often alike on purpose, such as a color and its bright version. Which pairs are dimmed is
   only tested.
+- **The next warning.** What's found as the next or the previous warning is listed, and no listed
+  warning lies between it and the selected one. If that's been cleared, it counts as being where its
+  old score and dimming would put it. That `n` and `p` select what's found is only tested.
 - **Edits.** Only a nudge, a mend, an undo or a redo changes a color, and a nudge changes only the
   chosen one. Undo takes a nudge or a mend back exactly, and redo takes an undo back exactly. A
   color's hue, saturation and lightness always match its #rrggbb. The conversion between them, and
@@ -161,6 +164,7 @@ a save, it stays unsaved until one succeeds. Reading which colors the file has i
   palettes, and so do `M`'s mends for three palettes. The offers are the same on terminals with fewer
   colors. On the starter, `m` answers for red/green within a quarter of a second, and `M` within two.
 - The message's count of cleared and new warnings, and their names, match a plain model.
+- After random edits, `n` and `p` select the same warnings as a plain model.
 - What's saved opens as the same colors, and keeps the rest of the file. A failing disk or a power
   cut leaves the old file or the new one, and two editors don't overwrite each other unasked. A
   save that failed isn't taken for someone else's change, and one that's kept waiting gives up after

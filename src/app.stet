@@ -23,7 +23,9 @@ pub type App {
   pub readonly has_fine_steps: Bool = false,
   // Only the drawing of colors depends on this.
   pub readonly preview: Vision = :typical,
-  selection: Selection? = none,
+  // The warning as it was when it was selected. The selection follows its pair as nudges reorder
+  // the list, and stays on show once it's been mended.
+  selection: Warning? = none,
   // The pair that x was pressed on, with no warning selected.
   kept_pair: Pair? = none,
   // What there is to say about the last action.
@@ -43,10 +45,6 @@ pub type App {
   claim every pub method except [mark_saved] {
     @saved == old @saved and every slot in old @in_doubt { @in_doubt.has(slot) }
   }
-
-// The selected warning follows its pair as nudges reorder the list, and stays on show once it's
-// been mended. `row` is where it was when it was selected.
-type Selection { pair: Pair, row: Size }
 
 pub type Action =
   | move(Direction)
@@ -120,7 +118,7 @@ pub fn App.selected_row(self, ranked: [Warning]) -> Size? {
 // the background.
 pub fn App.compared(self) -> Pair { pair_on_show(@selection, @kept_pair, @chosen) }
 
-fn pair_on_show(selection: Selection?, kept_pair: Pair?, chosen: Slot) -> Pair {
+fn pair_on_show(selection: Warning?, kept_pair: Pair?, chosen: Slot) -> Pair {
   if selection is some(selected) { return selected.pair }
   if kept_pair is some(pair) { return pair }
   Pair { first: :background, second: if chosen is :background { :foreground } else { chosen } }
@@ -256,8 +254,8 @@ fn App.perform(edit self, action: Action) -> Request? {
     :toggle_fine_steps => @has_fine_steps = not @has_fine_steps
     :next_preview => @preview = @preview.turned(1)
     :previous_preview => @preview = @preview.turned(-1)
-    :next_warning => @select_warning(1)
-    :previous_warning => @select_warning(-1)
+    :next_warning => @select_warning(is_forward: true)
+    :previous_warning => @select_warning(is_forward: false)
     :switch_sides => @switch_sides()
     :deselect => @selection = none
     :offer_mends => @offer_mends()
@@ -390,25 +388,15 @@ fn App.take_harmless_mends(edit self) {
   }
 }
 
-// `step` is 1 for the next warning, and -1 for the one before.
-fn App.select_warning(edit self, step: Int) {
+fn App.select_warning(edit self, is_forward: Bool) {
   proved require @dialog is none
 
-  ranked = @warnings()
-  if ranked.is_empty() { return @message.add("There are no warnings.") }
+  warning = warnings.neighbor(@palette(), @selection, is_forward)
+    else return @message.add("There are no warnings.")
 
-  // If the selected warning has been mended, the next one has moved up into its row.
-  target = if @selected_row(ranked) is some(row) {
-    row + step
-  } else {
-    (@selection?.row else 0) + min(step, 0)
-  }
-
-  row = target.floor_mod(ranked.size)
-  warning = ranked[row]
   pair = warning.pair
   @kept_pair = none
-  @selection = Selection { pair, row }
+  @selection = warning
   if pair.first is :background {
     @chosen = pair.second
   } else if not pair.has(@chosen) {

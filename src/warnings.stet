@@ -43,6 +43,11 @@ fn Warning.clarity(self) -> Int {
   1000 * (@score - measure.lowest) / (measure.passing - measure.lowest)
 }
 
+// The list is in the order of these. Warnings that tie are in the order of the swatches.
+fn Warning.place(self) -> (Bool, Int, Int, Int) {
+  (@is_often_meant, @clarity(), Int(@pair.first), Int(@pair.second))
+}
+
 // The same scale with no rounding, for claims. A contrast passes 350 hundredths above that of
 // identical colors, and a ΔE passes 100 tenths above, so 35,000 just passes in either.
 spec fn exact_clarity(warning: Warning) -> Int {
@@ -99,12 +104,50 @@ pub fn rank(palette: Palette) -> List<Warning> {
 
   // The worst comes first, except that pairs which are often meant come after all the others.
   claim every at in 1..result.size { may_precede(result[at - 1], result[at]) }
+  claim every later in 0..result.size {
+    every earlier in 0..later { result[earlier].place() <= result[later].place() }
+  }
 
   var warnings = all_pairs().filter_map(pair => check(palette, pair))
-  warnings.sort_by(warning => (warning.is_often_meant, warning.clarity()))
+  warnings.sort_by(warning => warning.place())
   prove every at in 1..warnings.size { may_precede(warnings[at - 1], warnings[at]) } by {
     clarity_keeps_order(warnings[at - 1], warnings[at])
   }
 
   warnings
+}
+
+// Whether going down the list from `start` to `end`, and round from the last to the first, passes
+// over `other`.
+spec fn passes_over(start: Warning, end: Warning, other: Warning) -> Bool {
+  if start.place() < end.place() {
+    start.place() < other.place() and other.place() < end.place()
+  } else {
+    start.place() < other.place() or other.place() < end.place()
+  }
+}
+
+// Returns the warning after or before the selected one, wrapping around, or none if the list is
+// empty. If the selected pair is no longer warned, it goes from the place that `selected` would
+// have.
+pub fn neighbor(palette: Palette, selected: Warning?, is_forward: Bool) -> Warning? {
+  claim if result is some(found) { rank(palette).has(found) } else { rank(palette).is_empty() }
+
+  // No listed warning is passed over.
+  claim if (selected, result) is (some(earlier), some(found)) {
+    from = check(palette, earlier.pair) else earlier
+    every other in rank(palette) {
+      not if is_forward { passes_over(from, found, other) } else { passes_over(found, from, other) }
+    }
+  }
+
+  ranked = rank(palette)
+  end = if is_forward { ranked.first() } else { ranked.last() }
+  earlier = selected else return end
+  from = (check(palette, earlier.pair) else earlier).place()
+  if is_forward {
+    ranked.first_where(warning => warning.place() > from) else end
+  } else {
+    ranked.last_where(warning => warning.place() < from) else end
+  }
 }
