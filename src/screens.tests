@@ -15,16 +15,17 @@ pub fn frame_after(
   typed: Str,
   size: (Int, Int) = (80, 24),
   start: Palette = Palette.starter(),
+  name: Str = "dusk.txt",
 ) -> Frame {
-  play(typed, size, start).1
+  play(typed, size, start, name).1
 }
 
 pub fn app_after(typed: Str, start: Palette = Palette.starter()) -> App {
-  play(typed, (80, 24), start).0
+  play(typed, (80, 24), start, "dusk.txt").0
 }
 
-fn play(typed: Str, size: (Int, Int), start: Palette) -> (App, Frame) {
-  var app = App.new(start, "dusk.txt"), session = ui.Session.new(size)
+fn play(typed: Str, size: (Int, Int), start: Palette, name: Str) -> (App, Frame) {
+  var app = App.new(start, name), session = ui.Session.new(size)
   session.send_keys(typed, uses_alt: false)
   frame = session.render((edit provider) => with ui.View = edit provider {
     _ = view.show(edit app, :true_color)

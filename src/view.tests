@@ -236,6 +236,25 @@ test "a narrow screen still marks a red that only the red-blind and red-weak can
   expect frame_after("", size: (56, 20)).text().lines()[4].contains("4.76!")
 }
 
+test "a short screen counts the warnings in the header, however long the name is" {
+  name: Text = each("dusk.txt", "d".repeat(100))
+  expect frame_after("", (80, 14), name: name).text().lines()[0].contains(" 21 warnings ")
+  top = frame_after("nnm1", (80, 14), name: name).text().lines()[0]
+  expect top.starts_with(" (edited) d") and top.contains(" 20 warnings ")
+}
+
+test "there, the message after n or p begins with the pair, its score and who does worst" {
+  message = frame_after(each("nn", "nnnp"), (80, 14)).text().lines()[13]
+  expect message.starts_with(" red/green ΔE 1.2 green-blind")
+}
+
+test "from 18 rows, it's the list that does both" {
+  lines = frame_after("nn", (80, 18)).text().lines()
+  expect lines[0].words().list() == ["dusk.txt", "Preview:", "typical", "vision"]
+  expect lines[15].contains("red/green")
+  expect lines[17] == " Easy to confuse: they're under ΔE 10.0 apart. x switches sides."
+}
+
 test "a short screen still says that a save has failed" {
   var app = App.new(Palette.starter(), "dusk.txt"), session = ui.Session.new((80, 15))
   app.mark_failed("Not saved: the disk is full")
