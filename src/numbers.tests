@@ -57,6 +57,11 @@ fn Scores.names(self) -> Text {
 
 fn Scores.warning_line(self) -> Text {
   problem = if @first is :background { "too faint" } else { "look alike" }
+  "{@names()} {problem} {@verdict()}"
+}
+
+// Returns the worst score, and who has it.
+fn Scores.verdict(self) -> Text {
   worst = Vision.all[@values.find(@worst()) else panic("it's one of them")].label
   readers = match @troubled() {
     1 => "{worst}"
@@ -64,7 +69,7 @@ fn Scores.warning_line(self) -> Text {
     else => "{worst} +{@troubled() - 1}"
   }
 
-  "{@names()} {problem} {@text(@worst())} {readers}"
+  "{@text(@worst())} {readers}"
 }
 
 fn Scores.pair(self) -> Pair { Pair { first: @first, second: @second } }
@@ -151,6 +156,42 @@ test "n brings any warning into view on a small screen, with each vision's score
     expect words_from(frame, border + 1, top + at)
       == "{Vision.all[at].label}{sample} {scores.text(score)}{mark}"
   }
+}
+
+test "a screen of any height counts the warnings, and names the selected one" (
+  seed: u32,
+  choice: u8,
+  preview: Vision,
+  extra_columns: u8,
+  name_size: u8,
+) {
+  set_time_limit(120s)
+  start = colorful_palette(seed)
+  colors = with_hue_raised(start, :red)
+  expected = plain_ranking(colors)
+  if expected.is_empty() { return }
+
+  // This is room for the longest pair, score and vision.
+  columns = 48 + extra_columns % 48
+  row = choice % min(expected.size, 4)
+  typed = "H" + "v".repeat(Int(preview)) + "n".repeat(row + 1)
+  for rows in [2, 3 + choice % 14, 17, 18, 19 + choice % 30] {
+    frame = frame_after(typed, (columns, rows), start, "d".repeat(1 + name_size))
+    lines = frame.text().lines()
+    if rows < 18 {
+      expect lines[0].starts_with(" (edited)")
+      expect lines[0].contains(" {expected.size.with_noun("warning", "warnings")} ")
+      expect lines[rows - 1].starts_with(" {expected[row].names()} {expected[row].verdict()}. ")
+    } else {
+      expect not lines[0].contains("warning")
+      expect ui.highlighted_text(frame).contains(expected[row].names().first_bytes(12))
+    }
+  }
+}
+
+test "a short screen's count is right for one warning, and for none" {
+  (typed, count) = each(("", " 0 warnings "), ("l", " 1 warning "))
+  expect frame_after(typed, (80, 14), clear_palette()).text().lines()[0].contains(count)
 }
 
 // Returns the pair that's `step` places from the selected one, which was selected in `earlier`. If
