@@ -54,7 +54,9 @@ None.
 - With no warning selected, x keeps the pair on show, and switches between its colors. That lasts
   until an arrow, a warning, or an undo or redo that chooses a third color. Otherwise the chosen
   color is beside the background, and the background is beside the foreground.
-- A short screen cuts off the panels from the bottom, and keeps the message. The warnings need 18 rows.
+- A short screen cuts off the panels from the bottom, and keeps the message. The list of warnings needs
+  18 rows. Under that, the file's name is cut short to make room for their count, and then the preview's
+  is. "Often intended." then comes right after the pair in the message, whose end may be cut off.
 - A file with an unknown name, a repeated name or a color that isn't #rrggbb is refused with its line
   number, and exit code 1.
 - If something else has changed the file, saving asks first. Overwriting drops all of that change.

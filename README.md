@@ -73,6 +73,9 @@ whichever is being previewed. `red/green ΔE 1.2 green-blind +2` would mean that
 worst, and that two more kinds have trouble. The simulations are those of Machado, Oliveira and
 Fernandes (2009). They're approximate, the blue-blind one most of all.
 
+Under 18 rows there's no room for the list. The header then counts the warnings, and the message after
+`n` or `p` begins with the pair, its score and who does worst.
+
 ## Mends
 A **mend** changes one color of a warned pair, never the background, so that the pair passes for
 every vision. It stays within 3 coarse steps of that color's hue, 4 of its saturation and 10 of its
@@ -174,7 +177,8 @@ a save, it stays unsaved until one succeeds. Reading which colors the file has i
   whole new one. A theme never replaces the palette, even through a link. No test runs kitty itself.
 - Random plain themes are replaced. A file with one line of another kind, or a stray byte, isn't, and
   nor is one that can't be read or that another editor saves meanwhile.
-- The message stays on a screen of 2 to 48 rows, and each ! on one of 40 to 87 columns.
+- The message stays on a screen of 2 to 48 rows, and each ! on one of 40 to 87 columns. Under 18
+  rows, the header's count and the pair in the message match a plain model.
 - In random sessions, with a disk that fills and someone else editing the file, each edit is saved
   or is printed on the way out. If the session is cut short, the latest colors open from the palette
   or a copy, unless the disk is full. The other person may recolor, damage or remove the file.

@@ -32,6 +32,8 @@ pub type App {
   pub readonly message: Text = "",
   // This is set if the last action was an edit that changed which pairs are warned.
   pub readonly price: Price? = none,
+  // This is set if the last action selected a warning.
+  pub readonly just_selected: Warning? = none,
 }
   claim if @kept_pair is some(pair) { @selection is none and pair.has(@chosen) }
   // The offers that are open are true of the colors as they are now.
@@ -232,6 +234,7 @@ pub fn App.apply(edit self, action: Action) -> Request? {
 
   @message.clear()
   @price = none
+  @just_selected = none
   asked = @dialog.take()
   if action is :interrupt and (asked == :quit or @unsaved().is_empty()) { return :interrupt }
 
@@ -397,20 +400,12 @@ fn App.select_warning(edit self, is_forward: Bool) {
   pair = warning.pair
   @kept_pair = none
   @selection = warning
+  @just_selected = warning
   if pair.first is :background {
     @chosen = pair.second
   } else if not pair.has(@chosen) {
     @chosen = pair.first
   }
-
-  problem = match pair.measure() {
-    :contrast => "Hard to read: contrast is under {pair.measure().text(pair.measure().passing)}."
-    :difference =>
-      "Easy to confuse: they're under {pair.measure().text(pair.measure().passing)} apart."
-  }
-
-  aside = if warning.is_often_meant { " Often intended." } else { "" }
-  @message = "{problem}{aside} x switches sides."
 }
 
 fn App.switch_sides(edit self) {

@@ -184,14 +184,18 @@ test "a screen of any height counts the warnings, and names the selected one" (
       expect lines[rows - 1].starts_with(" {expected[row].names()} {expected[row].verdict()}. ")
     } else {
       expect not lines[0].contains("warning")
-      expect ui.highlighted_text(frame).contains(expected[row].names().first_bytes(12))
+
+      // The narrowest of these lists has room for 11 letters of a name.
+      expect ui.highlighted_text(frame).contains(expected[row].names().first_bytes(11))
     }
   }
 }
 
 test "a short screen's count is right for one warning, and for none" {
-  (typed, count) = each(("", " 0 warnings "), ("l", " 1 warning "))
-  expect frame_after(typed, (80, 14), clear_palette()).text().lines()[0].contains(count)
+  clear = clear_palette()
+  twins = clear.with_color(:red, clear.get(:green))
+  (start, count) = each((clear, " 0 warnings "), (twins, " 1 warning "))
+  expect frame_after("", (80, 14), start).text().lines()[0].contains(count)
 }
 
 // Returns the pair that's `step` places from the selected one, which was selected in `earlier`. If

@@ -13,6 +13,9 @@ import ./panels/sample
 import ./panels/swatches
 import ./panels/tuner
 
+// On a shorter screen, the list of warnings is cut off.
+const rows_for_warnings = 18
+
 // This runs again after every key, so the state changes only inside a handler.
 pub fn show(edit app: App, support: ColorSupport) -> Request? {
   var request: Request? = none
@@ -28,13 +31,14 @@ pub fn show(edit app: App, support: ColorSupport) -> Request? {
 
 fn draw(app: App, support: ColorSupport) {
   ui.with_size((columns, rows) => {
-    header(app)
+    is_list_hidden = rows < rows_for_warnings
+    header(app, columns, is_list_hidden)
 
     // If the screen is too short, it's the panels that are cut off, and not the footer.
     footer_height = if rows >= 24 { 2 } else { 1 }
     height = max(rows - 1 - footer_height, 0)
     ui.column(height: :fixed(height), () => panels(app, support, columns, rows))
-    footer(app, columns, footer_height)
+    footer(app, columns, footer_height, is_list_hidden)
   })
 
   if app.dialog is some(dialog) { dialogs.show(app, dialog) }
@@ -53,27 +57,36 @@ fn panels(app: App, support: ColorSupport, columns: Size, rows: Size) {
   })
 }
 
-fn header(app: App) {
+fn header(app: App, columns: Size, is_list_hidden: Bool) {
   ui.row(() => {
     // This comes first, where a long name can't push it off the screen.
     mark = if app.unsaved().is_empty() { "" } else { "(edited) " }
     ui.label(" {mark}{app.file_name}", style: Style { bold: true }, width: :fill)
-    is_simulated = app.preview is not :typical
-    ui.label(" Preview: {app.preview.description} ", style: Style { reverse: is_simulated })
+    var preview = " Preview: {app.preview.description} "
+    if is_list_hidden {
+      count = " {app.warnings().size.with_noun("warning", "warnings")} "
+      ui.label(count)
+
+      // Once the name has given up its room, the preview goes next.
+      preview = paint.fit(preview, columns - 1 - mark.size - count.size)
+    }
+
+    ui.label(preview, style: Style { reverse: app.preview is not :typical })
   })
 }
 
 // On a short screen, a message takes the place of the keys.
-fn footer(app: App, columns: Size, height: Size) {
+fn footer(app: App, columns: Size, height: Size, is_list_hidden: Bool) {
   has_room = height > 1
-  message = message_line(app, columns - 1)
+  message = message_line(app, columns - 1, is_list_hidden)
   if has_room or not message.is_empty() { ui.label(" {message}") }
   if has_room or message.is_empty() { help.key_line(columns) }
 }
 
 // An edit that has nothing else to say tells its price.
-fn message_line(app: App, width: Int) -> Text {
+fn message_line(app: App, width: Int, is_list_hidden: Bool) -> Text {
   if not app.message.is_empty() { return app.message }
+  if app.just_selected is some(warning) { return ranking.explanation(warning, is_list_hidden) }
   price = app.price else return ""
   counts = "{price.cleared.with_noun("warning", "warnings")} cleared, {price.raised.size} new"
   if price.raised.is_empty() { return "{counts}." }

@@ -248,6 +248,12 @@ test "there, the message after n or p begins with the pair, its score and who do
   expect message.starts_with(" red/green ΔE 1.2 green-blind")
 }
 
+test "it says next if the warning is dimmed, and lasts until the next key" {
+  expect frame_after("p", (80, 14)).text().lines()[13].contains(". Often intended. Easy to confuse")
+  expect message_after("p").ends_with("apart. Often intended. x switches sides.")
+  expect frame_after("pv", (80, 14)).text().lines()[13].contains("? help")
+}
+
 test "from 18 rows, it's the list that does both" {
   lines = frame_after("nn", (80, 18)).text().lines()
   expect lines[0].words().list() == ["dusk.txt", "Preview:", "typical", "vision"]

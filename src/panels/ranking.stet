@@ -46,6 +46,22 @@ fn draw_warning(edit frame: Frame, app: App, row: Int, warning: Warning, is_sele
   frame.put(column, row, paint.fit(line, width).pad_end(width), style)
 }
 
+// Returns the message for a warning that's just been selected. Where the list is hidden, it begins
+// with what the row would show, including that it's dimmed, since its end may be cut off.
+pub fn explanation(warning: Warning, is_list_hidden: Bool) -> Text {
+  measure = warning.pair.measure()
+  problem = match measure {
+    :contrast => "Hard to read: contrast is under {measure.text(measure.passing)}."
+    :difference => "Easy to confuse: they're under {measure.text(measure.passing)} apart."
+  }
+
+  aside = if warning.is_often_meant { " Often intended." } else { "" }
+  if not is_list_hidden { return "{problem}{aside} x switches sides." }
+
+  row = "{warning.pair.label()} {measure.text(warning.score)} {readers(warning)}."
+  "{row}{aside} {problem} x switches sides."
+}
+
 // Names who does worst, and counts the others who have trouble.
 fn readers(warning: Warning) -> Text {
   if warning.troubled == Vision.all.size { return "everyone" }
