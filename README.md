@@ -89,6 +89,14 @@ or less, and is for a color that it hasn't yet changed.
 When a nudge, a taken offer, an undo or a redo changes which pairs are warned, the message counts the
 warnings that were cleared, and names the new ones.
 
+## Limits
+- Palettes whose names differ only in their extension, such as dusk.dark and dusk.light, share a
+  theme. Each one's export replaces the other's.
+- There can be no rescue copy if the palette's folder is renamed while it's open, or if its name is so
+  long that the copy's wouldn't be allowed. The edits are still printed, if there's a terminal to see.
+- A short screen cuts off the help and the offers, which can't be scrolled.
+- `q` doesn't look at the file by itself, so it doesn't notice that saved colors have been overwritten.
+
 ## What's proved
 The proofs cover what the editor does with each action, and what it asks to have written. Two gaps
 apply to all of the rules below:
