@@ -21,6 +21,7 @@ pub const wait_for_turn = 3s
 
 pub fn PaletteFile.open(path: Path) -> PaletteFile {
   claim never uses files except [files.read]
+  claim if succeeds { not result.has_saved }
 
   text = io.read_text(path) catch io.Error { reason: :missing, .. } {
     check_folder(path)

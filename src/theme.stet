@@ -71,6 +71,7 @@ pub fn Theme.export(self, palette: Palette) -> Text {
     @path == path and last would_replace(path, @palette_path) returned false
   }
 
+  claim io.update.calls.size <= 1
   claim if succeeds { io.update returned _ }
 
   path = @path else fail io.error(@palette_path, :invalid)
