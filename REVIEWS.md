@@ -1,4 +1,5 @@
 # Reviews
+Both bugs below have since been fixed. README.md and NOTES.md say what holds today.
 
 ## 2027-01-07, at 0d81aac
 One bug was found. Everything here was tried on the built program, in a real terminal.
