@@ -117,8 +117,9 @@ a save, it stays unsaved until one succeeds. Reading which colors the file has i
   that are often alike on purpose, such as a color and its bright version. Which pairs are dimmed is
   only tested.
 - **The next warning.** What's found as the next or the previous warning is listed, and no listed
-  warning lies between it and the selected one. If that's been cleared, it counts as being where its
-  old score and dimming would put it. That `n` and `p` select what's found is only tested.
+  warning lies between it and the selected one, even in a tie. If that's been cleared, it counts as
+  being where its old score and dimming would put it. That `n` and `p` select what's found, and where
+  they begin with none selected, are only tested.
 - **Edits.** Only a nudge, a mend, an undo or a redo changes a color, and a nudge changes only the
   chosen one. Undo takes a nudge or a mend back exactly, and redo takes an undo back exactly. A
   color's hue, saturation and lightness always match its #rrggbb. The conversion between them, and

@@ -48,6 +48,11 @@ fn Warning.place(self) -> (Bool, Int, Int, Int) {
   (@is_often_meant, @clarity(), Int(@pair.first), Int(@pair.second))
 }
 
+// No two pairs share a place, so going on to a later place can't skip a tie.
+pub proof fn places_differ(one: Warning, other: Warning) {
+  claim if one.place() == other.place() { one.pair == other.pair }
+}
+
 // The same scale with no rounding, for claims. A contrast passes 350 hundredths above that of
 // identical colors, and a ΔE passes 100 tenths above, so 35,000 just passes in either.
 spec fn exact_clarity(warning: Warning) -> Int {
