@@ -1,8 +1,6 @@
 fn rewritten(text: Str, slot: Slot, color: u32) -> Text {
   document = Document.parse(text)
-  var palette = document.palette()
-  palette.colors[Int(slot)] = Rgb(color)
-  document.text_with(palette)
+  document.text_with(document.palette().with_color(slot, Rgb(color)))
 }
 
 test "colors are read, and those that are missing are the starter's" {
@@ -51,7 +49,7 @@ test "what's saved reads back the same" (
   for (slot, color, layout) in entries {
     if given.has(slot) { continue }
     given.add(slot)
-    expected.colors[Int(slot)] = color
+    expected = expected.with_color(slot, color)
     text.add("{layout.before}{slot.name}{layout.equals}{color.hex().upper_ascii()}{layout.after}")
   }
 
@@ -81,8 +79,7 @@ test "an edit to any color leaves every other byte of the file alone" (
   }
 
   document = Document.parse(text + "# The end")
-  var edited = document.palette()
-  edited.colors[Int(slot)] = color
+  edited = document.palette().with_color(slot, color)
   expect document.text_with(edited) == expected + "# The end"
 }
 

@@ -6,9 +6,8 @@ import system { FakeDisk, FakeEnv, FakeLog, FakeStdin, FakeStdout }
 import tasks
 import unix { FakeTerminal }
 import extra/tui
-import ./document { Document }
 import ./main as program
-import ./palette { Palette }
+import ./samples { starter_file }
 import ./screens
 
 with Env = FakeEnv { vars: Map(), arguments: ["dusk.txt"] },
@@ -18,8 +17,6 @@ with Env = FakeEnv { vars: Map(), arguments: ["dusk.txt"] },
   Stdin = FakeStdin { input: [], stays_open: true },
   Stdout, Console = FakeStdout.new(),
   Terminal = FakeTerminal.new()
-
-const starter_file = Document.parse("").text_with(Palette.starter())
 
 const starter_theme = """
   background #1b1e24
@@ -45,7 +42,7 @@ const starter_theme = """
 
 fn disk_with_starter() -> FakeDisk {
   var disk = FakeDisk.new()
-  disk.files["dusk.txt"] = copy starter_file.bytes
+  disk.files["dusk.txt"] = starter_file().into_bytes()
   disk
 }
 
@@ -195,7 +192,7 @@ test "a palette that's called dusk.conf isn't replaced by its theme" {
   io.rename("dusk.txt", "dusk.conf")
   Env.arguments = ["dusk.conf"]
   expect after("le").message() == "Not exported: it would replace the palette"
-  expect io.read_text("dusk.conf") == starter_file
+  expect io.read_text("dusk.conf") == starter_file()
 }
 
 test "an export isn't a save, whether or not it succeeds" {
@@ -208,7 +205,7 @@ test "an export isn't a save, whether or not it succeeds" {
   expect seen[0].screen.starts_with(" (edited) dusk.txt")
     and seen[1].screen.starts_with(" dusk.txt")
   expect seen[2].screen.contains("You've edited 1 color without saving.")
-  expect io.read_text("dusk.txt") == starter_file
+  expect io.read_text("dusk.txt") == starter_file()
 }
 
 test "at the offers, the help or a question, e only goes back" {
@@ -230,6 +227,6 @@ test "if the terminal closes during an export, the theme is whole and the edits 
   // In a simulation the disk takes time, so the signal comes while the export waits for it.
   _ = simulate(only: [:slow], () => program.main())
   expect [starter_theme, theme_with(["color1 #de5851"])].has(io.read_text("dusk.conf"))
-  expect io.read_text("dusk.txt.unsaved") == starter_file.replace("#e0605a", "#de5851")
+  expect io.read_text("dusk.txt.unsaved") == starter_file(red: 0xde5851)
   expect io.list_names(".") == ["dusk.conf", "dusk.txt", "dusk.txt.unsaved"]
 }

@@ -1,9 +1,10 @@
 // What M does.
 import ./app { App }
-import ./palette { Palette, Slot, slot_count }
+import ./palette { Palette, Slot }
 import ./plain_mends
 import ./rgb { Rgb }
-import ./screens { app_after, clear_palette, colorful_palette, down, message_after }
+import ./samples { clear_palette, colorful_palette }
+import ./screens { app_after, down, message_after }
 
 test "M mends nine of the starter's colors" {
   app = app_after("M")

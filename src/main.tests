@@ -5,6 +5,7 @@ import system { FakeDisk, FakeEnv, FakeLog, FakeStdin, FakeStdout }
 import tasks
 import unix { FakeTerminal, SignalKind }
 import extra/tui
+import ./samples { starter_file }
 import ./screens
 
 with Env = FakeEnv { vars: Map(), arguments: ["dusk.txt"] },
@@ -111,35 +112,30 @@ test "after SIGTERM, the terminal is put back and the edits are printed" {
   expect Stdout.out.ends_with("red = #de5851\n")
 }
 
-// A file with a comment, and then the whole starter palette but for this red.
-fn starter_with(red: Str = "#e0605a") -> Text {
-  "# Dusk\n" + document.Document.parse("").text_with(Palette.starter()).replace("#e0605a", red)
-}
-
 test "closing the terminal leaves the edits in a rescue copy" {
-  io.save("dusk.txt", starter_with())
+  io.save("dusk.txt", starter_file())
   Signals.after(2s, :hup)
   _ = run_with("lllv")
-  expect saved() == starter_with()
-  expect io.read_text("dusk.txt.unsaved") == starter_with("#db4740")
+  expect saved() == starter_file()
+  expect io.read_text("dusk.txt.unsaved") == starter_file(red: 0xdb4740)
   expect Stdout.out.ends_with(
     "# There's a rescue copy in dusk.txt.unsaved\n# These edits weren't saved:\nred = #db4740\n"
   )
 }
 
 test "closing the terminal at the offers leaves no copy" {
-  io.save("dusk.txt", starter_with())
+  io.save("dusk.txt", starter_file())
   Signals.after(3s, :hup)
   expect screen_at(2s, "nnm").contains("Mends for red/green")
-  expect io.list_names(".") == ["dusk.txt"] and saved() == starter_with()
+  expect io.list_names(".") == ["dusk.txt"] and saved() == starter_file()
 }
 
 test "closing it after M leaves a copy with the colors that w would have saved" {
-  io.save("dusk.txt", starter_with())
+  io.save("dusk.txt", starter_file())
   Signals.after(2s, :hup)
   _ = run_with("M")
   rescued = io.read_text("dusk.txt.unsaved")
-  expect saved() == starter_with()
+  expect saved() == starter_file()
   expect document.Document.parse(rescued).palette() == screens.app_after("M").palette()
   expect run_with("Mwq") == 0 and saved() == rescued
 }
@@ -147,18 +143,18 @@ test "closing it after M leaves a copy with the colors that w would have saved" 
 test "opening a palette names its latest rescue copy, and neither loads nor changes any" {
   Env.arguments = ["themes/dusk.txt"]
   io.make_folders("themes")
-  io.save("themes/dusk.txt", starter_with())
-  io.save("themes/dusk.txt.unsaved", starter_with("#db4740"))
+  io.save("themes/dusk.txt", starter_file())
+  io.save("themes/dusk.txt.unsaved", starter_file(red: 0xdb4740))
 
   Signals.after(2s, :term)
   screen = screen_at(500ms, "l")
   expect screen.contains("\n dusk.txt.unsaved holds unsaved edits.")
   expect screen.contains("red #e0605a") and Stdout.out.ends_with("red = #de5851\n")
-  expect io.read_text("themes/dusk.txt.unsaved2") == starter_with("#de5851")
+  expect io.read_text("themes/dusk.txt.unsaved2") == starter_file(red: 0xde5851)
 
   expect screen_at(500ms, "lwq").contains("\n dusk.txt.unsaved2 holds unsaved edits.")
-  expect io.read_text("themes/dusk.txt.unsaved") == starter_with("#db4740")
-  expect io.read_text("themes/dusk.txt.unsaved2") == starter_with("#de5851")
+  expect io.read_text("themes/dusk.txt.unsaved") == starter_file(red: 0xdb4740)
+  expect io.read_text("themes/dusk.txt.unsaved2") == starter_file(red: 0xde5851)
 }
 
 test "a rescue copy is named ahead of whatever else there is to say about the file" {
@@ -186,12 +182,12 @@ test "whatever the palette is called, what's printed is a palette file" {
 }
 
 test "the edits are rescued if the terminal closes while a save waits for another editor's" {
-  io.save("dusk.txt", starter_with())
+  io.save("dusk.txt", starter_file())
   Signals.after(2s, :hup)
   _ = tasks.all(
     () => {
       _ = run_with("lw")
-      expect io.read_text("dusk.txt.unsaved") == starter_with("#de5851")
+      expect io.read_text("dusk.txt.unsaved") == starter_file(red: 0xde5851)
       expect Stdout.out.ends_with("# These edits weren't saved:\nred = #de5851\n")
     },
     () => stall_a_save(1h),
@@ -200,7 +196,7 @@ test "the edits are rescued if the terminal closes while a save waits for anothe
 
 test "every signal that can be caught, and would end the editor, leaves a rescue copy" {
   set_time_limit(120s)
-  io.save("dusk.txt", starter_with())
+  io.save("dusk.txt", starter_file())
   signal = each(SignalKind.all.filter(kind => kind.can_be_received))
   Signals.after(2s, signal)
   Stdin.after(3s, "qy")
@@ -211,7 +207,7 @@ test "every signal that can be caught, and would end the editor, leaves a rescue
     expect Signals.exit_signal is none and not io.exists("dusk.txt.unsaved")
   } else {
     expect Signals.exit_signal == signal and Terminal.mode is :normal
-    expect io.read_text("dusk.txt.unsaved") == starter_with("#de5851")
+    expect io.read_text("dusk.txt.unsaved") == starter_file(red: 0xde5851)
   }
 }
 
@@ -221,7 +217,7 @@ test "the editor runs on a system that lacks one of those signals" {
 }
 
 test "there's no rescue copy of edits that were given up, saved or undone" {
-  io.save("dusk.txt", starter_with())
+  io.save("dusk.txt", starter_file())
   Signals.after(2s, :hup)
   _ = run_with(each("lqy", "l\x03\x03", "lw", "lu"))
   expect io.list_names(".") == ["dusk.txt"]
@@ -234,22 +230,24 @@ fn change_elsewhere(text: Text?) {
 }
 
 // Types the keys, lets something else replace or remove the file, and closes the terminal.
-fn close_after_change_elsewhere(text: Text?, keys: Str = "lw", start: Str = starter_with()) {
+fn close_after_change_elsewhere(text: Text?, keys: Str = "lw", start: Str = starter_file()) {
   io.save("dusk.txt", start)
   Signals.after(3s, :hup)
   _ = tasks.all(() => run_with(keys), () => change_elsewhere(text))
 }
 
 test "edits that were saved are rescued if the file has lost them since" {
-  close_after_change_elsewhere(starter_with())
-  expect io.read_text("dusk.txt.unsaved") == starter_with("#de5851")
+  close_after_change_elsewhere(starter_file())
+  expect io.read_text("dusk.txt.unsaved") == starter_file(red: 0xde5851)
   expect Stdout.out.ends_with("# These edits weren't saved:\nred = #de5851\n")
 }
 
 test "a file that's missing or can't be opened has lost every color" {
   close_after_change_elsewhere(each(some("not a palette"), none))
-  expect io.read_text("dusk.txt.unsaved") == starter_with("#de5851")
-  expect Stdout.out.ends_with(starter_with("#de5851").replace("Dusk", "These edits weren't saved:"))
+  expect io.read_text("dusk.txt.unsaved") == starter_file(red: 0xde5851)
+  expect Stdout.out.ends_with(
+    starter_file(red: 0xde5851).replace("Dusk", "These edits weren't saved:")
+  )
 }
 
 test "saved colors are rescued even if they're the ones that were opened" {
@@ -260,14 +258,14 @@ test "saved colors are rescued even if they're the ones that were opened" {
 }
 
 test "so is a color that was saved but never nudged" {
-  close_after_change_elsewhere(starter_with("#de5851").replace("#6fa04a", "#00ff00"))
+  close_after_change_elsewhere(starter_file(red: 0xde5851).replace("#6fa04a", "#00ff00"))
   expect io.read_text("dusk.txt.unsaved").contains("\nred = #de5851\ngreen = #6fa04a\n")
   expect Stdout.out.ends_with("# These edits weren't saved:\ngreen = #6fa04a\n")
 }
 
 test "there's no rescue copy if something else has changed the file, but kept the colors" {
   close_after_change_elsewhere(
-    each(starter_with("#de5851") + "# Theirs\n", "# Theirs\nred = #DE5851\n")
+    each(starter_file(red: 0xde5851) + "# Theirs\n", "# Theirs\nred = #DE5851\n")
   )
 
   expect io.list_names(".") == ["dusk.txt"]
@@ -301,7 +299,7 @@ test "a save that fails may have changed the file, so undoing its edits leaves t
 }
 
 test "after a failed save, the header says (edited) even once the edits are undone" {
-  io.save("dusk.txt", starter_with())
+  io.save("dusk.txt", starter_file())
   Fs.free_bytes = 0
   Stdin.after(3s, "qy")
   screen = screen_at(2s, "lwu")
@@ -309,7 +307,7 @@ test "after a failed save, the header says (edited) even once the edits are undo
 }
 
 test "the header stops saying so once a save succeeds" {
-  io.save("dusk.txt", starter_with())
+  io.save("dusk.txt", starter_file())
   Fs.failing_changes = [0]
   Stdin.after(3s, "qy")
   screen = screen_at(2s, "lwuw")
@@ -397,7 +395,7 @@ test "a file that something else has changed is overwritten only after y" {
 }
 
 test "overwriting quits if the save was asked for on the way out, and not after a plain w" {
-  io.save("dusk.txt", starter_with())
+  io.save("dusk.txt", starter_file())
   quits = each(true, false)
   Signals.after(2s, :term)
   (code, _) = tasks.all(
@@ -414,7 +412,7 @@ test "overwriting quits if the save was asked for on the way out, and not after 
     Signals.exit_signal == :term
   }
 
-  expect saved() == starter_with("#de5851") and not Stdout.out.contains("weren't saved")
+  expect saved() == starter_file(red: 0xde5851) and not Stdout.out.contains("weren't saved")
 }
 
 // Acts as another editor that takes this long over a save, which changes nothing.

@@ -1,5 +1,5 @@
 import ./plain_mends { Offer }
-import ./screens { clear_palette, colorful_palette }
+import ./samples { clear_palette, colorful_palette }
 
 fn Mend.offer(self) -> Offer {
   Offer { slot: @slot, hex: @color.hex(), size: @size, cleared: @cleared, harms: @harms }

@@ -9,9 +9,8 @@ import ./hsl { Hsl }
 import ./pair { Pair }
 import ./palette { Palette, Slot }
 import ./panels/paint
-import ./screens {
-  cells, clear_palette, colorful_palette, down, frame_after, locate, message_after, right,
-}
+import ./samples { clear_palette, colorful_palette }
+import ./screens { cells, down, frame_after, locate, message_after, right }
 import ./vision { Vision }
 
 // Has a score for each vision, in order.
@@ -99,9 +98,7 @@ fn words_from(frame: Frame, column: Int, row: Int) -> Text {
 fn keys_to(slot: Slot) -> Text { right.repeat(slot.column() + 7) + down.repeat(slot.row()) }
 
 fn with_hue_raised(start: Palette, slot: Slot) -> Palette {
-  var edited = copy start
-  edited.colors[Int(slot)] = Hsl.from_rgb(start.get(slot)).nudged(:hue, 500).to_rgb()
-  edited
+  start.with_color(slot, Hsl.from_rgb(start.get(slot)).nudged(:hue, 500).to_rgb())
 }
 
 test "the list has every warning of the edited colors, in order, under any preview" (

@@ -1,12 +1,11 @@
 // What m shows, and what taking an offer does.
 import ./app { App }
-import ./palette { Palette, Slot, slot_count }
+import ./palette { Palette, Slot }
 import ./panels/paint
 import ./plain_mends
 import ./rgb { Rgb }
-import ./screens {
-  app_after, cells, colorful_palette, down, frame_after, left, locate, message_after, right,
-}
+import ./samples { colorful_palette }
+import ./screens { app_after, cells, down, frame_after, left, locate, message_after, right }
 import ./vision { Vision }
 
 // Returns each offer's two lines of words.

@@ -2,18 +2,11 @@ import file_details
 import sim
 import system { FakeDisk }
 import tasks
-import ./palette { Slot }
-import ./rgb { Rgb }
+import ./samples { with_red }
 
 with Fs, Disk, FileInfo, FileControl = FakeDisk.new()
 
 const original = "# Dusk\nred = #cc3333\n"
-
-fn with_red(color: u32) -> Palette {
-  var palette = Palette.starter()
-  palette.colors[Int(Slot.red)] = Rgb(color)
-  palette
-}
 
 fn on_disk() -> Palette { PaletteFile.open("dusk").document.palette() }
 

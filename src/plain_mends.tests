@@ -1,5 +1,5 @@
 // A slow, plain model of mends, from the owner's words. It shares only the color formulas and the
-// nudge with the editor.
+// nudge with the editor, so it even sets a color without `Palette.with_color`.
 import ./contrast
 import ./difference
 import ./hsl { Channel, Hsl }

@@ -3,7 +3,8 @@ import extra/tui
 import ./palette { Slot }
 import ./panels/paint
 import ./rgb { Rgb }
-import ./screens { cells, colorful_palette, frame_after, locate, right }
+import ./samples { colorful_palette }
+import ./screens { cells, frame_after, locate, right }
 import ./vision { Vision }
 
 // This has room for the large side-by-side view, and for the colors beside each warning.

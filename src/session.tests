@@ -12,6 +12,7 @@ import ./mends
 import ./pair { Pair }
 import ./palette { Palette, Slot }
 import ./rgb { Rgb }
+import ./screens
 
 with Env = FakeEnv { vars: Map(), arguments: ["dusk.txt"] },
   Fs, Disk, FileInfo, FileControl = FakeDisk.new(),
@@ -27,7 +28,7 @@ table Step           | keys: Str {
   export             | "e"
   quit               | "q"
   yes                | "y"
-  left               | "\x1b[D"
+  left               | screens.left
   undo               | "u"
   redo               | "r"
   preview            | "v"

@@ -2,6 +2,7 @@ import sim
 import system { FakeDisk }
 import tasks
 import ./rgb { Rgb }
+import ./samples { with_red }
 
 with Fs, Disk, FileInfo, FileControl = FakeDisk.new()
 
@@ -302,7 +303,7 @@ test "a disk with room for half a theme is left as it was" {
 
 test "while several editors export at once, the theme is always one of theirs or the old one" {
   io.save("dusk.conf", old_theme)
-  palettes = List.filled_by(3, editor => starter.with_color(:red, Rgb(u32(editor))))
+  palettes = List.filled_by(3, editor => with_red(u32(editor)))
   texts = palettes.map(palette => text_of(palette))
   always(
     () => (texts + [old_theme]).any(text => Fs.files["dusk.conf"] == text.bytes),

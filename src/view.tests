@@ -3,7 +3,7 @@ import extra/tui { Frame }
 import ./palette { Palette, Slot }
 import ./panels/paint
 import ./rgb { Rgb }
-import ./screens { down, frame_after, message_after, right }
+import ./screens { down, frame_after, left, message_after, render, right }
 import ./vision { Vision }
 
 fn screen_after(typed: Str) -> Text { frame_after(typed).text() }
@@ -46,7 +46,7 @@ test "each key nudges its own channel" {
 
 test "the contrast follows every nudge, including the background's" {
   expect screen_after("l").contains("contrast   4.46:1 too low")
-  expect not screen_after("\x1b[D\x1b[DL").contains("4.76")
+  expect not screen_after(left + left + "L").contains("4.76")
 }
 
 test "undo and redo go to the color that they change" {
@@ -55,7 +55,7 @@ test "undo and redo go to the color that they change" {
 }
 
 test "a key that can't change the color says why" {
-  white = down + "\x1b[D".repeat(3)
+  white = down + left.repeat(3)
   expect screen_after("u").contains("Nothing to undo.")
   expect screen_after("lulr").contains("Nothing to redo.")
   expect screen_after(white + "L").contains("The lightness can't go any higher.")
@@ -103,10 +103,10 @@ test "selecting a warning puts its colors side by side, as each vision sees them
   expect frame.text().contains("red | green") and frame.text().contains("(2 of 21)")
   expect ui.highlighted_text(frame).contains("red/green")
   for vision in Vision.all {
-    left = paint.terminal_color(vision.sees(Rgb(0xe0605a)))
+    left_side = paint.terminal_color(vision.sees(Rgb(0xe0605a)))
     right_side = paint.terminal_color(vision.sees(Rgb(0x6fa04a)))
     expect frame.runs().any(row => {
-      row.find_where(run => run.style.background == left) is some(at)
+      row.find_where(run => run.style.background == left_side) is some(at)
         and row.get(at + 1)?.style.background == right_side
     })
   }
@@ -155,7 +155,7 @@ test "with no warning selected, x keeps a color beside the background while eith
     ("xlx", "red #e0605a", "background | red"),
     ("xlxu", "background #1b1e24", "background | red"),
     ("xlxu{right}", "black #2e333d", "background | black"),
-    ("xlxu{right}\x1b[D", "background #1b1e24", "background | foreground"),
+    ("xlxu{right}{left}", "background #1b1e24", "background | foreground"),
   ] {
     expect screen_after(typed).contains(chosen) and screen_after(typed).contains(pair)
   }
@@ -181,7 +181,7 @@ test "that pair stays until an arrow, a warning, or an undo or redo of a third c
 }
 
 test "without x, an undo that chooses the background shows the foreground beside it" {
-  expect screen_after("\x1b[D\x1b[Dl{right}{right}u").contains("background | foreground")
+  expect screen_after("{left}{left}l{right}{right}u").contains("background | foreground")
 }
 
 test "edits are marked until they're undone, and quitting with them asks first" {
@@ -264,11 +264,7 @@ test "from 18 rows, it's the list that does both" {
 test "a short screen still says that a save has failed" {
   var app = App.new(Palette.starter(), "dusk.txt"), session = ui.Session.new((80, 15))
   app.mark_failed("Not saved: the disk is full")
-  frame = session.render((edit provider) => with ui.View = edit provider {
-    _ = show(edit app, :true_color)
-  })
-
-  expect frame.text().contains("Not saved: the disk is full")
+  expect render(edit app, edit session).text().contains("Not saved: the disk is full")
 }
 
 test "on a screen of any height, the bottom has the message, or else the keys" {
@@ -286,14 +282,11 @@ test "any keys can be pressed, with any palette, on a screen of any size" (
   rows: u8,
 ) {
   set_time_limit(120s)
-  strokes =
-    ["\x1b[D", right, down, "\x1b"] + "hHsSlLfvVnpxmM12urweqy?z".char_list().map(key => "{key}")
+  strokes = [left, right, down, "\x1b"] + "hHsSlLfvVnpxmM12urweqy?z".char_list().map(key => "{key}")
   var app = App.new(palette, "dusk.txt"), session = ui.Session.new((columns, rows % 64))
   for choice in choices {
     session.send_keys(strokes[choice % strokes.size])
-    _ = session.render((edit provider) => with ui.View = edit provider {
-      _ = show(edit app, :true_color)
-    })
+    _ = render(edit app, edit session)
   }
 
   // This closes any dialog.

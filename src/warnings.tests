@@ -2,14 +2,9 @@ import ./contrast
 import ./difference
 import ./hsl { Hsl }
 import ./rgb { Rgb }
+import ./samples { starter_with }
 
 const red_and_green = Pair { first: :red, second: :green }
-
-fn starter_with(changes: [(Slot, u32)]) -> Palette {
-  var palette = Palette.starter()
-  for (slot, color) in changes { palette.colors[Int(slot)] = Rgb(color) }
-  palette
-}
 
 fn warning_for(palette: Palette, pair: Pair) -> Warning? {
   rank(palette).first_where(warning => warning.pair == pair)
@@ -39,10 +34,8 @@ test "a blue and an orange that are equally bright aren't confusable, at any bri
     blue = Rgb { red: 0, green: u8(level / 2), blue: u8(level) }
     oranges = range_of_oranges().filter(orange => contrast.ratio(orange, blue) == 100)
     expect not oranges.is_empty()
-    var palette = Palette.starter()
-    palette.colors[Int(Slot.blue)] = blue
     for orange in oranges {
-      palette.colors[Int(Slot.yellow)] = orange
+      palette = Palette.starter().with_color(:blue, blue).with_color(:yellow, orange)
       expect check(palette, Pair { first: :yellow, second: :blue }) is none
     }
   }
