@@ -1,22 +1,12 @@
 // Presses e in the real main, on a fake terminal. Names, links and faults are in theme.tests.
 import file_details
 import io
-import sockets { FakeSignals }
-import system { FakeDisk, FakeEnv, FakeLog, FakeStdin, FakeStdout }
-import tasks
-import unix { FakeTerminal }
-import extra/tui
 import ./main as program
+import ./rig { Seen, seen_after, seen_after_each }
 import ./samples { starter_file }
 import ./screens
 
-with Env = FakeEnv { vars: Map(), arguments: ["dusk.txt"] },
-  Fs, Disk, FileInfo, FileControl = disk_with_starter(),
-  Log = FakeLog.new(),
-  Signals = FakeSignals.new(),
-  Stdin = FakeStdin { input: [], stays_open: true },
-  Stdout, Console = FakeStdout.new(),
-  Terminal = FakeTerminal.new()
+with rig
 
 const starter_theme = """
   background #1b1e24
@@ -40,12 +30,6 @@ const starter_theme = """
 
   """
 
-fn disk_with_starter() -> FakeDisk {
-  var disk = FakeDisk.new()
-  disk.files["dusk.txt"] = starter_file().into_bytes()
-  disk
-}
-
 // Returns the starter's theme, but with these lines.
 fn theme_with(changed: [Str]) -> Text {
   starter_theme.lines()
@@ -53,56 +37,27 @@ fn theme_with(changed: [Str]) -> Text {
     .join("")
 }
 
-// What there is to see after some keys. `theme` is the text of dusk.conf, if that can be read.
-data Seen { screen: Text, theme: Text? }
-
-fn Seen.message(self) -> Str { @screen.lines()[22].trim() }
-
-// Types each group of keys at once, looks after each, and then quits without saving.
-fn play(groups: [Str]) -> List<Seen> {
-  run_as_written()
-  for at, keys in groups { Stdin.after(1s * (at + 1), keys) }
-  Stdin.after(1s * (groups.size + 1), "\rqy")
-  (code, seen) = tasks.all(
-    () => program.main(),
-    () => {
-      _ = tasks.sleep(500ms)
-      groups.map(_ => {
-        _ = tasks.sleep(1s)
-        look()
-      })
-    },
-  )
-
-  expect code == 0
-  seen
-}
-
-fn look() -> Seen {
-  var pane = tui.Pane.new(80, 24, 0)
-  _ = pane.push(Stdout.out)
-  theme: Text? = io.read_text("dusk.conf") catch _ { none }
-  Seen { screen: pane.frame(0).text(), theme }
-}
-
-fn after(keys: Str) -> Seen { play([keys])[0] }
+fn Seen.theme(self) -> Text? { @file("dusk.conf") }
 
 test "e exports the 18 colors under kitty's names" {
-  seen = after("e")
-  expect seen.message() == "Exported dusk.conf." and seen.theme == starter_theme
+  io.save("dusk.txt", starter_file())
+  seen = seen_after("e")
+  expect seen.message() == "Exported dusk.conf." and seen.theme() == starter_theme
   expect starter_theme.ends_with("\ncolor15 #ffffff\n")
   expect io.list_names(".") == ["dusk.conf", "dusk.txt"]
 }
 
 test "a theme has the present colors, is replaced unasked, and leaves undo and redo alone" {
-  seen = play(["le", "ue", "r"])
-  expect seen[0].theme == theme_with(["color1 #de5851"])
-  expect seen[1].theme == starter_theme and seen[1].message() == "Exported dusk.conf."
-  expect seen[2].theme == starter_theme and seen[2].screen.contains("red #de5851")
+  io.save("dusk.txt", starter_file())
+  seen = seen_after_each(["le", "ue", "r"])
+  expect seen[0].theme() == theme_with(["color1 #de5851"])
+  expect seen[1].theme() == starter_theme and seen[1].message() == "Exported dusk.conf."
+  expect seen[2].theme() == starter_theme and seen[2].screen.contains("red #de5851")
 }
 
 test "it has M's mends" {
-  expect after("Me").theme == theme_with([
+  io.save("dusk.txt", starter_file())
+  expect seen_after("Me").theme() == theme_with([
     "color3 #e0b64f",
     "color4 #5a8af5",
     "color7 #c5ccd8",
@@ -117,20 +72,23 @@ test "it has M's mends" {
 
 test "it takes nothing from the palette's file but colors" {
   io.save("dusk.txt", "red = #CC3333  # errors\r\n")
-  expect after("e").theme == theme_with(["color1 #cc3333"])
+  expect seen_after("e").theme() == theme_with(["color1 #cc3333"])
 }
 
 test "it has the real colors, whatever the preview or the terminal" {
+  io.save("dusk.txt", starter_file())
   Env.vars = Map.of_pairs([each(("COLORTERM", "truecolor"), ("TERM", "xterm"), ("NO_COLOR", "1"))])
-  expect after("v".repeat(each(0..6)) + "le").theme == theme_with(["color1 #de5851"])
+  expect seen_after("v".repeat(each(0..6)) + "le").theme() == theme_with(["color1 #de5851"])
 }
 
 test "it doesn't have edits that were typed right behind the e" {
-  seen = after("ell")
-  expect seen.theme == starter_theme and not seen.screen.contains("red #e0605a")
+  io.save("dusk.txt", starter_file())
+  seen = seen_after("ell")
+  expect seen.theme() == starter_theme and not seen.screen.contains("red #e0605a")
 }
 
 test "it goes beside the name that was opened" {
+  io.save("dusk.txt", starter_file())
   (arguments, path, name): (List<Text>, Path, Str) = each(
     (["dusk.v2.txt"], "dusk.v2.conf", "dusk.v2.conf"),
     ([".dusk"], ".dusk.conf", ".dusk.conf"),
@@ -140,20 +98,23 @@ test "it goes beside the name that was opened" {
 
   Env.arguments = arguments
   io.make_folders("my.themes")
-  expect after("e").message() == "Exported {name}."
+  expect seen_after("e").message() == "Exported {name}."
   expect io.read_text(path) == starter_theme and Fs.files.size == 2
 }
 
 test "a theme's name can't send codes to the terminal" {
+  io.save("dusk.txt", starter_file())
   Env.arguments = ["dusk\n\x1b]0;title\x07.txt"]
-  expect after("e").message().starts_with("Exported dusk") and not Stdout.out.contains("\x1b]0;")
+  expect seen_after("e").message().starts_with("Exported dusk")
+    and not Stdout.out.contains("\x1b]0;")
 }
 
 test "a link into kitty's folder is followed and kept" {
+  io.save("dusk.txt", starter_file())
   io.make_folders("kitty")
   io.save("kitty/current.conf", "color1 #ff0000\n")
   file_details.make_symlink("kitty/current.conf", "dusk.conf")
-  expect after("e").message() == "Exported dusk.conf."
+  expect seen_after("e").message() == "Exported dusk.conf."
   expect file_details.link_target("dusk.conf") == "kitty/current.conf".bytes
   expect io.read_text("kitty/current.conf") == starter_theme
 }
@@ -161,7 +122,7 @@ test "a link into kitty's folder is followed and kept" {
 test "a file that isn't a plain theme is left as it was, even through a link" {
   theirs: Text =
     each("font_size 12\n", "red = #cc3333\n", "cursor #ffffff\n", starter_theme + "# mine\n")
-  io.rename("dusk.txt", "kitty.txt")
+  io.save("kitty.txt", starter_file())
   Env.arguments = ["kitty.txt"]
   io.make_folders("kitty")
   if each(true, false) {
@@ -170,35 +131,38 @@ test "a file that isn't a plain theme is left as it was, even through a link" {
 
   io.save("kitty.conf", theirs)
   before = copy Fs.files
-  expect after("e").message() == "Not exported: kitty.conf isn't a plain theme"
+  expect seen_after("e").message() == "Not exported: kitty.conf isn't a plain theme"
   expect Fs.files == before
 }
 
 test "a plain theme is replaced unasked, and so is an empty file" {
+  io.save("dusk.txt", starter_file())
   io.save("dusk.conf", each("color1   #FF0000\r\n\r\n", ""))
-  seen = play(["e", "le"])
+  seen = seen_after_each(["e", "le"])
   expect seen.all(look => look.message() == "Exported dusk.conf.")
-  expect seen[0].theme == starter_theme and seen[1].theme == theme_with(["color1 #de5851"])
+  expect seen[0].theme() == starter_theme and seen[1].theme() == theme_with(["color1 #de5851"])
 }
 
 test "if a folder has the theme's name, nothing is left behind and the editor carries on" {
+  io.save("dusk.txt", starter_file())
   io.make_folders("dusk.conf")
-  seen = play(["e", "l"])
+  seen = seen_after_each(["e", "l"])
   expect seen[0].message() == "Not exported: it's a folder"
   expect seen[1].screen.contains("red #de5851") and Fs.files.keys() == ["dusk.txt"]
 }
 
 test "a palette that's called dusk.conf isn't replaced by its theme" {
-  io.rename("dusk.txt", "dusk.conf")
+  io.save("dusk.conf", starter_file())
   Env.arguments = ["dusk.conf"]
-  expect after("le").message() == "Not exported: it would replace the palette"
+  expect seen_after("le").message() == "Not exported: it would replace the palette"
   expect io.read_text("dusk.conf") == starter_file()
 }
 
 test "an export isn't a save, whether or not it succeeds" {
+  io.save("dusk.txt", starter_file())
   is_full = each(true, false)
   if is_full { Fs.free_bytes = 0 }
-  seen = play(["le", "u", "rq"])
+  seen = seen_after_each(["le", "u", "rq"])
   expect seen[0].message()
     == if is_full { "Not exported: the disk is full" } else { "Exported dusk.conf." }
 
@@ -209,9 +173,10 @@ test "an export isn't a save, whether or not it succeeds" {
 }
 
 test "at the offers, the help or a question, e only goes back" {
+  io.save("dusk.txt", starter_file())
   (before, opener) = each(("nn", "m"), ("l", "?"), ("l", "q"))
-  seen = after("{before}{opener}e")
-  expect seen.theme is none and io.list_names(".") == ["dusk.txt"]
+  seen = seen_after("{before}{opener}e")
+  expect seen.theme() is none and io.list_names(".") == ["dusk.txt"]
   expect screens.app_after("{before}{opener}e") == screens.app_after("{before}z")
   expect seen.screen.lines()[2..] == screens.frame_after("{before}z").text().lines()[2..]
   expect seen.screen.lines()[23]
@@ -219,6 +184,7 @@ test "at the offers, the help or a question, e only goes back" {
 }
 
 test "if the terminal closes during an export, the theme is whole and the edits are rescued" {
+  io.save("dusk.txt", starter_file())
   io.save("dusk.conf", starter_theme)
   Stdin.after(1s, "l")
   Stdin.after(1h, "e")

@@ -1,53 +1,14 @@
-// These tests run the real main on a fake terminal. Time is simulated, so waiting takes no time.
+// These tests run the real main on a fake terminal.
 import file_details
-import sockets { FakeSignals }
-import system { FakeDisk, FakeEnv, FakeLog, FakeStdin, FakeStdout }
 import tasks
-import unix { FakeTerminal, SignalKind }
-import extra/tui
+import unix { SignalKind }
+import ./rig { close_terminal, play, run_with, saved, seen_after, stall_a_save }
 import ./samples { starter_file }
 import ./screens
 
-with Env = FakeEnv { vars: Map(), arguments: ["dusk.txt"] },
-  Fs, Disk, FileInfo, FileControl = FakeDisk.new(),
-  Log = FakeLog.new(),
-  Signals = FakeSignals.new(),
-  Stdin = FakeStdin { input: [], stays_open: true },
-  Stdout, Console = FakeStdout.new(),
-  Terminal = FakeTerminal.new()
+with rig
 
 const dusk = "# Dusk\nred = #ff0000  # errors\n"
-
-// Returns the exit code after these keys are typed.
-fn run_with(keys: Str) -> u8 {
-  // If a key were lost, the program would rightly keep running.
-  run_as_written()
-  Stdin.after(1s, keys)
-  main()
-}
-
-// Returns what's on the screen at this time. The keys are typed after 1 s.
-fn screen_at(time: Duration, keys: Str) -> Text {
-  start = Stdout.out.size
-  (_, shown) = tasks.all(
-    () => run_with(keys),
-    () => {
-      _ = tasks.sleep(time)
-      screen_since(start)
-    },
-  )
-
-  shown
-}
-
-// Returns what the output from this byte on has drawn.
-fn screen_since(start: Size) -> Text {
-  var pane = tui.Pane.new(80, 24, 0)
-  _ = pane.push(Stdout.out[start..])
-  pane.frame(0).text()
-}
-
-fn saved() -> Text { io.read_text("dusk.txt") }
 
 test "q quits, the terminal is put back, and nothing is written" {
   expect run_with("q") == 0 and Terminal.mode is :normal
@@ -106,16 +67,14 @@ test "edits that are given up are printed" {
 }
 
 test "after SIGTERM, the terminal is put back and the edits are printed" {
-  Signals.after(2s, :term)
-  _ = run_with("l")
+  _ = play([:keys("l"), :signal(:term)])
   expect Terminal.mode is :normal and Signals.exit_signal == :term
   expect Stdout.out.ends_with("red = #de5851\n")
 }
 
 test "closing the terminal leaves the edits in a rescue copy" {
   io.save("dusk.txt", starter_file())
-  Signals.after(2s, :hup)
-  _ = run_with("lllv")
+  _ = play([:keys("lllv"), close_terminal])
   expect saved() == starter_file()
   expect io.read_text("dusk.txt.unsaved") == starter_file(red: 0xdb4740)
   expect Stdout.out.ends_with(
@@ -125,15 +84,13 @@ test "closing the terminal leaves the edits in a rescue copy" {
 
 test "closing the terminal at the offers leaves no copy" {
   io.save("dusk.txt", starter_file())
-  Signals.after(3s, :hup)
-  expect screen_at(2s, "nnm").contains("Mends for red/green")
+  expect play([:keys("nnm"), close_terminal]).after[0].screen.contains("Mends for red/green")
   expect io.list_names(".") == ["dusk.txt"] and saved() == starter_file()
 }
 
 test "closing it after M leaves a copy with the colors that w would have saved" {
   io.save("dusk.txt", starter_file())
-  Signals.after(2s, :hup)
-  _ = run_with("M")
+  _ = play([:keys("M"), close_terminal])
   rescued = io.read_text("dusk.txt.unsaved")
   expect saved() == starter_file()
   expect document.Document.parse(rescued).palette() == screens.app_after("M").palette()
@@ -146,13 +103,12 @@ test "opening a palette names its latest rescue copy, and neither loads nor chan
   io.save("themes/dusk.txt", starter_file())
   io.save("themes/dusk.txt.unsaved", starter_file(red: 0xdb4740))
 
-  Signals.after(2s, :term)
-  screen = screen_at(500ms, "l")
+  screen = play([:keys("l"), :signal(:term)]).opening.screen
   expect screen.contains("\n dusk.txt.unsaved holds unsaved edits.")
   expect screen.contains("red #e0605a") and Stdout.out.ends_with("red = #de5851\n")
   expect io.read_text("themes/dusk.txt.unsaved2") == starter_file(red: 0xde5851)
 
-  expect screen_at(500ms, "lwq").contains("\n dusk.txt.unsaved2 holds unsaved edits.")
+  expect play([:keys("lwq")]).opening.screen.contains("\n dusk.txt.unsaved2 holds unsaved edits.")
   expect io.read_text("themes/dusk.txt.unsaved") == starter_file(red: 0xdb4740)
   expect io.read_text("themes/dusk.txt.unsaved2") == starter_file(red: 0xde5851)
 }
@@ -161,21 +117,20 @@ test "a rescue copy is named ahead of whatever else there is to say about the fi
   (text, more) = each((none, "This is a new file"), (some(dusk), "The file lacks 17 colors"))
   if text is some(contents) { io.save("dusk.txt", contents) }
   io.save("dusk.txt.unsaved", dusk)
-  expect screen_at(500ms, "q").contains("\n dusk.txt.unsaved holds unsaved edits. {more}")
+  expect play([:keys("q")]).opening.screen
+    .contains("\n dusk.txt.unsaved holds unsaved edits. {more}")
 }
 
 test "if the copy can't be written, the edits are printed with the reason" {
   Fs.free_bytes = 0
-  Signals.after(2s, :term)
-  _ = run_with("l")
+  _ = play([:keys("l"), :signal(:term)])
   expect io.list_names(".").is_empty() and Stdout.out.ends_with("red = #de5851\n")
   expect Stdout.out.contains("# A rescue copy couldn't be written: the disk is full\n")
 }
 
 test "whatever the palette is called, what's printed is a palette file" {
   Env.arguments = ["dusk\nred = \x1b[2J"]
-  Signals.after(2s, :term)
-  _ = run_with("l")
+  _ = play([:keys("l"), :signal(:term)])
   (_, some(printed)) = Stdout.out.utf8_lossy().cut_text("# There's") else panic("there's no copy")
   expect not printed.contains("\x1b") and io.exists("dusk\nred = \x1b[2J.unsaved")
   expect document.Document.parse("#{printed}").palette().get(:red).hex() == "#de5851"
@@ -183,10 +138,9 @@ test "whatever the palette is called, what's printed is a palette file" {
 
 test "the edits are rescued if the terminal closes while a save waits for another editor's" {
   io.save("dusk.txt", starter_file())
-  Signals.after(2s, :hup)
   _ = tasks.all(
     () => {
-      _ = run_with("lw")
+      _ = play([:keys("lw"), close_terminal])
       expect io.read_text("dusk.txt.unsaved") == starter_file(red: 0xde5851)
       expect Stdout.out.ends_with("# These edits weren't saved:\nred = #de5851\n")
     },
@@ -198,9 +152,7 @@ test "every signal that can be caught, and would end the editor, leaves a rescue
   set_time_limit(120s)
   io.save("dusk.txt", starter_file())
   signal = each(SignalKind.all.filter(kind => kind.can_be_received))
-  Signals.after(2s, signal)
-  Stdin.after(3s, "qy")
-  _ = run_with("l")
+  _ = play([:keys("l"), :signal(signal), :keys("qy")])
 
   // These resize, suspend or resume a program, or do nothing to it.
   if signal is :winch | :tstp | :cont | :chld | :urg {
@@ -218,22 +170,14 @@ test "the editor runs on a system that lacks one of those signals" {
 
 test "there's no rescue copy of edits that were given up, saved or undone" {
   io.save("dusk.txt", starter_file())
-  Signals.after(2s, :hup)
-  _ = run_with(each("lqy", "l\x03\x03", "lw", "lu"))
+  _ = play([:keys(each("lqy", "l\x03\x03", "lw", "lu")), close_terminal])
   expect io.list_names(".") == ["dusk.txt"]
-}
-
-// Two seconds in, something else gives the file this text, or removes it.
-fn change_elsewhere(text: Text?) {
-  _ = tasks.sleep(2s)
-  if text is some(theirs) { io.save("dusk.txt", theirs) } else { io.remove("dusk.txt") }
 }
 
 // Types the keys, lets something else replace or remove the file, and closes the terminal.
 fn close_after_change_elsewhere(text: Text?, keys: Str = "lw", start: Str = starter_file()) {
   io.save("dusk.txt", start)
-  Signals.after(3s, :hup)
-  _ = tasks.all(() => run_with(keys), () => change_elsewhere(text))
+  _ = play([:keys(keys), :change_elsewhere(text), close_terminal])
 }
 
 test "edits that were saved are rescued if the file has lost them since" {
@@ -283,8 +227,7 @@ test "nor is there one if nothing was saved and nothing is unsaved" {
 test "a save that fails says why, and doesn't quit" {
   io.save("dusk.txt", dusk)
   Fs.free_bytes = 0
-  Stdin.after(2s, "qy")
-  expect run_with("lqw") == 0 and saved() == dusk
+  expect play([:keys("lqw"), :keys("qy")]).exit_code == 0 and saved() == dusk
   expect Stdout.out.contains("Not saved: ") and Stdout.out.ends_with("red = #f50000\n")
 }
 
@@ -301,16 +244,14 @@ test "a save that fails may have changed the file, so undoing its edits leaves t
 test "after a failed save, the header says (edited) even once the edits are undone" {
   io.save("dusk.txt", starter_file())
   Fs.free_bytes = 0
-  Stdin.after(3s, "qy")
-  screen = screen_at(2s, "lwu")
+  screen = seen_after("lwu").screen
   expect screen.contains("red #e0605a") and screen.starts_with(" (edited) dusk.txt")
 }
 
 test "the header stops saying so once a save succeeds" {
   io.save("dusk.txt", starter_file())
   Fs.failing_changes = [0]
-  Stdin.after(3s, "qy")
-  screen = screen_at(2s, "lwuw")
+  screen = seen_after("lwuw").screen
   expect screen.contains("Saved.") and screen.starts_with(" dusk.txt")
 }
 
@@ -318,43 +259,33 @@ test "if the folder has gone, a failed save leaves even saved colors unsaved" {
   Env.arguments = ["themes/dusk.txt"]
   io.make_folders("themes")
   io.save("themes/dusk.txt", "red = #cc3333\n")
-  for at, keys in ["w", each("q", "\x03"), "y"] { Stdin.after(3s + 1s * at, keys) }
-  _ = tasks.all(
-    () => run_with("lw"),
-    () => {
-      _ = tasks.sleep(2s)
-      io.remove_tree("themes")
-      _ = tasks.sleep(1500ms)
-      expect screen_since(0).starts_with(" (edited) ") and screen_since(0).contains("\n Not saved")
-      _ = tasks.sleep(1s)
-      expect screen_since(0).contains("quit without saving")
-    },
-  )
-
+  quit = each("q", "\x03")
+  run = play([:keys("lw"), :remove_folder("themes"), :keys("w"), :keys(quit), :keys("y")])
+  (failed, asked) = (run.after[2], run.after[3])
+  expect failed.screen.starts_with(" (edited) ") and failed.screen.contains("\n Not saved")
+  expect asked.screen.contains("quit without saving")
   expect Stdout.out.contains("\nred = #c43131\n")
 }
 
 test "after going back from the overwrite question, just the colors that the file lacks are unsaved" {
   (theirs, is_lost) = each(("red = #123456\n", true), ("red = #c43131\n# Theirs\n", false))
   io.save("dusk.txt", "red = #cc3333\n")
-  for at, keys in ["w", "\x1b", "q"] { Stdin.after(3s + 1s * at, keys) }
-  Stdin.after(6s, "y")
-  _ = tasks.all(
-    () => run_with("lw"),
-    () => {
-      change_elsewhere(theirs)
-      _ = tasks.sleep(1500ms)
-      expect screen_since(0).contains("Something else has changed the file.")
-      _ = tasks.sleep(1s)
-      expect screen_since(0).starts_with(if is_lost { " (edited) dusk.txt" } else { " dusk.txt" })
-      _ = tasks.sleep(1s)
-      expect if is_lost {
-        screen_since(0).contains("quit without saving")
-      } else {
-        Terminal.mode is :normal
-      }
-    },
-  )
+  run = play([
+    :keys("lw"),
+    :change_elsewhere(theirs),
+    :keys("w"),
+    :keys("\x1b"),
+    :keys("q"),
+    :keys("y"),
+  ])
+  (asked, gone_back, quitting) = (run.after[2], run.after[3], run.after[4])
+  expect asked.screen.contains("Something else has changed the file.")
+  expect gone_back.screen.starts_with(if is_lost { " (edited) dusk.txt" } else { " dusk.txt" })
+  expect if is_lost {
+    quitting.screen.contains("quit without saving")
+  } else {
+    not quitting.is_open
+  }
 
   expect saved() == theirs and Stdout.out.contains("weren't saved") == is_lost
   expect Stdout.out.ends_with("# These edits weren't saved:\nred = #c43131\n") == is_lost
@@ -363,51 +294,30 @@ test "after going back from the overwrite question, just the colors that the fil
 test "once the disk has recovered from a failed save, the next one doesn't blame anyone else" {
   io.save("dusk.txt", dusk)
   Fs.syncs_before_failure = 1
-  Stdin.after(3s, "lqw")
-  Signals.after(4s, :term)
-  (code, _) = tasks.all(
-    () => run_with("lw"),
-    () => {
-      _ = tasks.sleep(2s)
-      expect saved().contains("#f50000")
-      Fs.syncs_before_failure = none
-    },
-  )
-
+  run = play([:keys("lw"), :repair_disk, :keys("lqw"), :signal(:term)])
+  expect run.after[0].file("dusk.txt")?.contains("#f50000") == true
   expect not Stdout.out.contains("Something else")
-  expect code == 0 and saved().contains("#eb0000")
+  expect run.exit_code == 0 and saved().contains("#eb0000")
 }
 
 test "a file that something else has changed is overwritten only after y" {
   io.save("dusk.txt", dusk)
   overwrites = each(false, true)
-  _ = tasks.map_index(2, task => {
-    if task == 0 {
-      return run_with(if overwrites { "lwyq" } else { "lww\x1bqy" })
-    }
-
-    _ = tasks.sleep(500ms)
-    io.save("dusk.txt", "# Theirs\n")
-    0
-  })
-
+  _ = play([:change_elsewhere("# Theirs\n"), :keys(if overwrites { "lwyq" } else { "lww\x1bqy" })])
   expect if overwrites { saved().contains("#f50000") } else { saved() == "# Theirs\n" }
 }
 
 test "overwriting quits if the save was asked for on the way out, and not after a plain w" {
   io.save("dusk.txt", starter_file())
   quits = each(true, false)
-  Signals.after(2s, :term)
-  (code, _) = tasks.all(
-    () => run_with(if quits { "lqwy" } else { "lwy" }),
-    () => {
-      _ = tasks.sleep(500ms)
-      io.append_lines("dusk.txt", "# Theirs\n")
-    },
-  )
+  run = play([
+    :change_elsewhere(starter_file() + "# Theirs\n"),
+    :keys(if quits { "lqwy" } else { "lwy" }),
+    :signal(:term),
+  ])
 
   expect if quits {
-    code == 0 and Signals.exit_signal is none
+    run.exit_code == 0 and Signals.exit_signal is none
   } else {
     Signals.exit_signal == :term
   }
@@ -415,20 +325,11 @@ test "overwriting quits if the save was asked for on the way out, and not after 
   expect saved() == starter_file(red: 0xde5851) and not Stdout.out.contains("weren't saved")
 }
 
-// Acts as another editor that takes this long over a save, which changes nothing.
-fn stall_a_save(delay: Duration) {
-  io.update("dusk.txt", current => {
-    _ = tasks.sleep(delay)
-    copy (current else [])
-  })
-}
-
 test "a save gives up if another editor is stuck in the middle of its own" {
   io.save("dusk.txt", dusk)
-  Stdin.after(10s, "qy")
   (code, _) = tasks.all(
     () => {
-      code = run_with("lw")
+      code = play([:keys("lw"), :wait(8s), :keys("qy")]).exit_code
       expect Stdout.out.contains("Not saved: ") and Stdout.out.ends_with("red = #f50000\n")
       code
     },
@@ -438,21 +339,22 @@ test "a save gives up if another editor is stuck in the middle of its own" {
   expect code == 0 and saved() == dusk
 }
 
-// Returns the screen this long after l and w, while another editor's save goes on for `busy`.
-fn screen_while_waiting(time: Duration, busy: Duration) -> Text {
+// Returns the screen 4 s after l and w, while another editor's save goes on for `busy`.
+fn screen_while_waiting(busy: Duration) -> Text {
   io.save("dusk.txt", dusk)
-  Stdin.after(10s, "qy")
-  (screen, _) = tasks.all(() => screen_at(1s + time, "lw"), () => stall_a_save(1s + busy))
-  screen
+  (run, _) =
+    tasks.all(() => play([:keys("lw"), :wait(3500ms), :keys("qy")]), () => stall_a_save(1s + busy))
+
+  run.after[1].screen
 }
 
 test "a save that's kept waiting says that it has failed within 4 seconds" {
-  expect screen_while_waiting(4s, busy: 1h).contains("Not saved")
+  expect screen_while_waiting(busy: 1h).contains("Not saved")
 }
 
 test "a save waits up to 3 seconds for another editor's, and no longer" {
   (busy, is_saved) = each((2900ms, true), (3100ms, false))
-  screen = screen_while_waiting(4s, busy)
+  screen = screen_while_waiting(busy)
   expect screen.contains(if is_saved { "Saved." } else { "Not saved" })
   expect saved().contains("#f50000") == is_saved
 }
@@ -490,8 +392,7 @@ test "it says so if there's no terminal" {
 fn screen_with(name: Str, value: Str, keys: Str = "nnvl") -> Text {
   Env.vars = Map.of_pairs([("TERM", "xterm")])
   Env.vars[name] = value
-  Stdin.after(3s, "\rqy")
-  screen_at(2s, keys)
+  seen_after(keys).screen
 }
 
 test "a terminal with fewer colors says so, and shows the same numbers" {

@@ -1,10 +1,8 @@
 // Runs the real main through generated sessions, while someone else edits the file and the disk
 // fills up, and compares what's left at the end with a plain model.
 import io
-import sockets { FakeSignals }
-import system { FakeDisk, FakeEnv, FakeLog, FakeStdin, FakeStdout }
 import tasks
-import unix { FakeTerminal, SignalKind }
+import unix { SignalKind }
 import ./document { Document }
 import ./draft { Draft }
 import ./main as program
@@ -12,15 +10,10 @@ import ./mends
 import ./pair { Pair }
 import ./palette { Palette, Slot }
 import ./rgb { Rgb }
+import ./rig
 import ./screens
 
-with Env = FakeEnv { vars: Map(), arguments: ["dusk.txt"] },
-  Fs, Disk, FileInfo, FileControl = FakeDisk.new(),
-  Log = FakeLog.new(),
-  Signals = FakeSignals.new(),
-  Stdin = FakeStdin { input: [], stays_open: true },
-  Stdout, Console = FakeStdout.new(),
-  Terminal = FakeTerminal.new()
+with rig
 
 table Step           | keys: Str {
   darken             | "l"
@@ -216,7 +209,7 @@ fn Model.files(self) -> Map<Text, Text> {
 
 // Keeps pace with the keys, and does the other steps, until the model says that the editor has
 // ended.
-fn play(steps: [Step]) -> Model {
+fn keep_pace(steps: [Step]) -> Model {
   var model = Model {}
   for step in steps {
     if model.exit_code is not none { return model }
@@ -267,7 +260,7 @@ fn check_session(steps: [Step], cut: Cut = :terminate) {
     () => {
       // This puts each of its turns halfway between two keys.
       _ = tasks.sleep(500ms)
-      play(steps)
+      keep_pace(steps)
     },
   )
 
