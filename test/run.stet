@@ -10,18 +10,11 @@ import settings
 import tasks
 import extra/tui
 
-// Plays the program's output on `screen`, which is a terminal emulator, until that shows `text`.
-fn wait_for(terminal: net.Conn, edit screen: tui.Pane, text: Str) {
-  while not screen.frame(0).text().contains(text) {
-    output = tasks.limit_waits(10s, () => terminal.next()) catch _ { none }
-    _ = screen.push(output else panic("it didn't show {text}, but {screen.frame(0).text()}"))
-  }
-}
+// The running program. `screen` is a terminal emulator, which its output is played on.
+type Editor { child: exec.Child, terminal: net.ConnId, screen: tui.Pane }
 
-// Far more than anyone would write, all of which has to survive a save.
-const comments = "# a comment\n".repeat(10_000)
-
-fn start() -> exec.Child {
+// Opens themes/dusk.txt, and waits for the first screen.
+fn Editor.start() -> Editor {
   program = settings.program("PROGRAM") else panic("PROGRAM isn't set")
   options = exec.Start {
     input: :terminal,
@@ -32,25 +25,52 @@ fn start() -> exec.Child {
   }
 
   :started(child) = exec.start("{program} themes/dusk.txt", options) else panic("it didn't start")
-  child
+  terminal = Exec.stream(child, :input) else panic("it has no terminal")
+  var editor = Editor { child, terminal, screen: tui.Pane.new(80, 24, 0) }
+  editor.wait_for("red #e0605a")
+  editor
 }
 
+fn Editor.wait_for(edit self, text: Str) {
+  while not @screen.frame(0).text().contains(text) {
+    output = tasks.limit_waits(10s, () => @terminal.next()) catch _ { none }
+    _ = @screen.push(output else panic("it didn't show {text}, but {@screen.frame(0).text()}"))
+  }
+}
+
+// Types the keys, and waits until the screen shows `answer`.
+fn Editor.press(edit self, keys: Str, answer: Str) {
+  @terminal.add(keys.bytes)
+  @wait_for(answer)
+}
+
+fn Editor.press_within(edit self, limit: Duration, keys: Str, answer: Str) {
+  pressed = Clock.monotonic()
+  @press(keys, answer)
+  taken = Clock.monotonic() - pressed
+  if taken > limit { panic("{keys} took {taken}") }
+}
+
+// Closes the terminal, and waits for the program to end.
+fn Editor.close(take self) {
+  Net.close(@terminal)
+  _ = exec.wait_for_end(@child)
+}
+
+// Far more than anyone would write, all of which has to survive a save.
+const comments = "# a comment\n".repeat(10_000)
+
 fn edit_and_save() {
-  child = start()
-  terminal = Exec.stream(child, :input) else panic("it has no terminal")
-  var screen = tui.Pane.new(80, 24, 0)
-  wait_for(terminal, edit screen, "red #e0605a")
-  terminal.add("\x1b[C".bytes)
-  wait_for(terminal, edit screen, "green #00ff00")
+  var editor = Editor.start()
+  editor.press("\x1b[C", "green #00ff00")
 
   // This previews a simulation, darkens the green twice and undoes one of those.
-  terminal.add("vvlluw".bytes)
-  wait_for(terminal, edit screen, "Saved.")
-  terminal.add("q".bytes)
+  editor.press("vvlluw", "Saved.")
+  editor.terminal.add("q".bytes)
 
   // Read to the end, since it can't end while the terminal's buffer is full.
-  while tasks.limit_waits(10s, () => terminal.next()) is not none {}
-  if not exec.wait_for_end(child) is :exited(0) { panic("it didn't end cleanly") }
+  while tasks.limit_waits(10s, () => editor.terminal.next()) is not none {}
+  if not exec.wait_for_end(editor.child) is :exited(0) { panic("it didn't end cleanly") }
   if not io.read_text("themes/dusk.txt").starts_with("{comments}green = #00f500  # success\n") {
     panic("it didn't save the real green in its place")
   }
@@ -61,23 +81,17 @@ fn export_through_a_link() {
   io.make_folders("kitty")
   io.save("kitty/current.conf", "color1 #ff0000\n")
   file_details.make_symlink("../kitty/current.conf", "themes/dusk.conf")
-  child = start()
-  terminal = Exec.stream(child, :input) else panic("it has no terminal")
-  var screen = tui.Pane.new(80, 24, 0)
-  wait_for(terminal, edit screen, "red #e0605a")
+  var editor = Editor.start()
   for (key, red) in [("l", "#de5851"), ("u", "#e0605a")] {
-    terminal.add(key.bytes)
-    wait_for(terminal, edit screen, "red {red}")
-    terminal.add("e".bytes)
-    wait_for(terminal, edit screen, "Exported dusk.conf.")
+    editor.press(key, "red {red}")
+    editor.press("e", "Exported dusk.conf.")
     lines = io.read_text("kitty/current.conf").lines()
     if lines.size != 18 or lines[3] != "color1 {red}" {
       panic("the theme isn't of the present colors")
     }
   }
 
-  Net.close(terminal)
-  _ = exec.wait_for_end(child)
+  editor.close()
   if file_details.link_target("themes/dusk.conf") != "../kitty/current.conf".bytes {
     panic("it didn't keep the link")
   }
@@ -87,15 +101,9 @@ fn export_through_a_link() {
 
 fn edit_and_close() {
   before = io.read_text("themes/dusk.txt")
-  child = start()
-  terminal = Exec.stream(child, :input) else panic("it has no terminal")
-  var screen = tui.Pane.new(80, 24, 0)
-  wait_for(terminal, edit screen, "red #e0605a")
-  terminal.add("lllv".bytes)
-  wait_for(terminal, edit screen, "red #db4740")
-  Net.close(terminal)
-
-  _ = exec.wait_for_end(child)
+  var editor = Editor.start()
+  editor.press("lllv", "red #db4740")
+  editor.close()
   if io.read_text("themes/dusk.txt") != before { panic("it changed the palette unasked") }
   if io.read_text("themes/dusk.txt.unsaved") != before.replace("#e0605a", "#db4740") {
     panic("the rescue copy isn't what a save would have written")
@@ -104,50 +112,30 @@ fn edit_and_close() {
 
 // A dead connection takes no output for a long while, and only then closes.
 fn edit_stall_and_stop() {
-  child = start()
-  terminal = Exec.stream(child, :input) else panic("it has no terminal")
-  var screen = tui.Pane.new(80, 24, 0)
-  wait_for(terminal, edit screen, "red #e0605a")
-  terminal.add("l".bytes)
-  wait_for(terminal, edit screen, "red #de5851")
+  var editor = Editor.start()
+  editor.press("l", "red #de5851")
 
   // Each preview redraws the colors, until the terminal's buffer is full.
   for _ in 0..200 {
-    terminal.add("v".bytes)
+    editor.terminal.add("v".bytes)
     _ = tasks.sleep(10ms)
   }
 
-  _ = Exec.signal(child, :term, group: false)
+  _ = Exec.signal(editor.child, :term, group: false)
   _ = tasks.sleep(7s)
-  Net.close(terminal)
-
-  _ = exec.wait_for_end(child)
+  editor.close()
   if not io.read_text("themes/dusk.txt.unsaved2").contains("\nred = #de5851\n") {
     panic("the second rescue copy lacks the edit")
   }
 }
 
-fn expect_answer(terminal: net.Conn, edit screen: tui.Pane, keys: Str, text: Str, limit: Duration) {
-  pressed = Clock.monotonic()
-  terminal.add(keys.bytes)
-  wait_for(terminal, edit screen, text)
-  taken = Clock.monotonic() - pressed
-  if taken > limit { panic("{keys} took {taken}") }
-}
-
 // With no file, the editor has the starter. Its red/green is among the slowest to find offers for.
 fn mend_and_close() {
-  child = start()
-  terminal = Exec.stream(child, :input) else panic("it has no terminal")
-  var screen = tui.Pane.new(80, 24, 0)
-  wait_for(terminal, edit screen, "red #e0605a")
-  terminal.add("nn".bytes)
-  wait_for(terminal, edit screen, "red | green")
-  expect_answer(terminal, edit screen, "m", "green #7cbf35", 250ms)
-  expect_answer(terminal, edit screen, "4M", "21 warnings became 11", 2s)
-  Net.close(terminal)
-
-  _ = exec.wait_for_end(child)
+  var editor = Editor.start()
+  editor.press("nn", "red | green")
+  editor.press_within(250ms, "m", "green #7cbf35")
+  editor.press_within(2s, "4M", "21 warnings became 11")
+  editor.close()
   if not io.read_text("themes/dusk.txt.unsaved").contains("\nbright_cyan = #70eed4\n") {
     panic("the rescue copy lacks the mends")
   }
