@@ -55,7 +55,7 @@ test "a theme has the present colors, is replaced unasked, and leaves undo and r
   expect seen[2].theme() == starter_theme and seen[2].screen.contains("red #de5851")
 }
 
-test "it has M's mends" {
+test "a theme has M's mends" {
   io.save("dusk.txt", starter_file())
   expect seen_after("Me").theme() == theme_with([
     "color3 #e0b64f",
@@ -70,24 +70,24 @@ test "it has M's mends" {
   ])
 }
 
-test "it takes nothing from the palette's file but colors" {
+test "a theme takes nothing from the palette's file but colors" {
   io.save("dusk.txt", "red = #CC3333  # errors\r\n")
   expect seen_after("e").theme() == theme_with(["color1 #cc3333"])
 }
 
-test "it has the real colors, whatever the preview or the terminal" {
+test "a theme has the real colors, whatever the preview or the terminal" {
   io.save("dusk.txt", starter_file())
   Env.vars = Map.of_pairs([each(("COLORTERM", "truecolor"), ("TERM", "xterm"), ("NO_COLOR", "1"))])
   expect seen_after("v".repeat(each(0..6)) + "le").theme() == theme_with(["color1 #de5851"])
 }
 
-test "it doesn't have edits that were typed right behind the e" {
+test "a theme doesn't have edits that were typed right behind the e" {
   io.save("dusk.txt", starter_file())
   seen = seen_after("ell")
   expect seen.theme() == starter_theme and not seen.screen.contains("red #e0605a")
 }
 
-test "it goes beside the name that was opened" {
+test "a theme goes beside the name that was opened" {
   io.save("dusk.txt", starter_file())
   (arguments, path, name): (List<Text>, Path, Str) = each(
     (["dusk.v2.txt"], "dusk.v2.conf", "dusk.v2.conf"),
@@ -109,7 +109,7 @@ test "a theme's name can't send codes to the terminal" {
     and not Stdout.out.contains("\x1b]0;")
 }
 
-test "a link into kitty's folder is followed and kept" {
+test "a theme that's a link into kitty's folder is followed and kept" {
   io.save("dusk.txt", starter_file())
   io.make_folders("kitty")
   io.save("kitty/current.conf", "color1 #ff0000\n")

@@ -24,7 +24,7 @@ test "M mends nine of the starter's colors" {
   expect app_after("vvfM").draft == app.draft
 }
 
-test "one undo takes it all back, past a save, and one redo does it again" {
+test "one undo takes all of M back, past a save, and one redo does it again" {
   var app = app_after("M")
   app.mark_saved(app.palette())
   _ = app.apply(:undo)
@@ -33,20 +33,20 @@ test "one undo takes it all back, past a save, and one redo does it again" {
   expect app.draft == app_after("M").draft and app.unsaved().is_empty()
 }
 
-test "that undo and that redo tell their price" {
+test "undoing and redoing M tell their price" {
   expect message_after("Mu").starts_with("0 warnings cleared, 10 new: ")
   expect message_after("Mu").ends_with(", …")
   expect message_after("Mur") == "10 warnings cleared, 0 new."
 }
 
-test "none of the three changes which color is chosen, or which pair is on show" {
+test "M, its undo and its redo keep the chosen color and the pair on show" {
   set_time_limit(120s)
   typed = each("", "x", "nn", "nn{down}")
   (before, after) = (app_after(typed), app_after(typed + each("M", "Mu", "Mur")))
   expect after.chosen == before.chosen and after.compared() == before.compared()
 }
 
-test "nor do they if M changed just one color" {
+test "M, its undo and its redo keep the chosen color, even if M changed just one" {
   start = clear_palette().with_color(:bright_black, Rgb(0x45797f))
   expect message_after("M", start: start) == "1 color changed, and 1 warning became 0."
   expect app_after(each("M", "Mu", "Mur"), start).chosen == :red

@@ -88,7 +88,7 @@ test "closing the terminal at the offers leaves no copy" {
   expect io.list_names(".") == ["dusk.txt"] and saved() == starter_file()
 }
 
-test "closing it after M leaves a copy with the colors that w would have saved" {
+test "closing the terminal after M leaves a copy with the colors that w would have saved" {
   io.save("dusk.txt", starter_file())
   _ = play([:keys("M"), close_terminal])
   rescued = io.read_text("dusk.txt.unsaved")
@@ -121,7 +121,7 @@ test "a rescue copy is named ahead of whatever else there is to say about the fi
     .contains("\n dusk.txt.unsaved holds unsaved edits. {more}")
 }
 
-test "if the copy can't be written, the edits are printed with the reason" {
+test "if a rescue copy can't be written, the edits are printed with the reason" {
   Fs.free_bytes = 0
   _ = play([:keys("l"), :signal(:term)])
   expect io.list_names(".").is_empty() and Stdout.out.ends_with("red = #de5851\n")
@@ -163,7 +163,7 @@ test "every signal that can be caught, and would end the editor, leaves a rescue
   }
 }
 
-test "the editor runs on a system that lacks one of those signals" {
+test "the editor runs on a system that lacks one of the signals that it would catch" {
   Signals.open_queue.answer_next(none)
   expect run_with("lwq") == 0
 }
@@ -186,7 +186,7 @@ test "edits that were saved are rescued if the file has lost them since" {
   expect Stdout.out.ends_with("# These edits weren't saved:\nred = #de5851\n")
 }
 
-test "a file that's missing or can't be opened has lost every color" {
+test "every color is rescued and printed if the saved file is missing or can't be opened" {
   close_after_change_elsewhere(each(some("not a palette"), none))
   expect io.read_text("dusk.txt.unsaved") == starter_file(red: 0xde5851)
   expect Stdout.out.ends_with(
@@ -201,7 +201,7 @@ test "saved colors are rescued even if they're the ones that were opened" {
   expect Fs.files.get("dusk.txt")?.utf8_lossy() == theirs
 }
 
-test "so is a color that was saved but never nudged" {
+test "a saved color that the file has lost is rescued, even if it was never nudged" {
   close_after_change_elsewhere(starter_file(red: 0xde5851).replace("#6fa04a", "#00ff00"))
   expect io.read_text("dusk.txt.unsaved").contains("\nred = #de5851\ngreen = #6fa04a\n")
   expect Stdout.out.ends_with("# These edits weren't saved:\ngreen = #6fa04a\n")
@@ -215,7 +215,7 @@ test "there's no rescue copy if something else has changed the file, but kept th
   expect io.list_names(".") == ["dusk.txt"]
 }
 
-test "nor is there one if nothing was saved and nothing is unsaved" {
+test "there's no rescue copy if nothing was saved and nothing is unsaved" {
   close_after_change_elsewhere(
     each(some("red = #123456\n"), none),
     each("", "lu"),
@@ -248,7 +248,7 @@ test "after a failed save, the header says (edited) even once the edits are undo
   expect screen.contains("red #e0605a") and screen.starts_with(" (edited) dusk.txt")
 }
 
-test "the header stops saying so once a save succeeds" {
+test "after a failed save, the header stops saying (edited) once a save succeeds" {
   io.save("dusk.txt", starter_file())
   Fs.failing_changes = [0]
   screen = seen_after("lwuw").screen
@@ -377,13 +377,13 @@ test "a mistyped folder is refused before the screen opens" {
   expect Log.lines == [`palette: "thems": no such file or folder`]
 }
 
-test "so is a link into a missing folder, and the error says where it leads" {
+test "a link into a missing folder is refused, and the error says where it leads" {
   file_details.make_symlink("thems/dusk.txt", "dusk.txt")
   expect run_with("q") == 1
   expect Log.lines.last() == `palette: "dusk.txt -> thems/dusk.txt": no such file or folder`
 }
 
-test "it says so if there's no terminal" {
+test "the editor reports an error if there's no terminal" {
   Terminal.attached = false
   expect main() == 1 and Log.lines.any(line => line.contains("can't use the terminal"))
 }
@@ -409,7 +409,7 @@ test "a terminal with fewer colors says so, and shows the same numbers" {
   expect limited.lines()[2..] == exact.lines()[2..]
 }
 
-test "it makes the same offers too" {
+test "a terminal with fewer colors gets the same offers" {
   exact = screen_with("COLORTERM", "truecolor", "nnm")
   limited = screen_with("TERM", each("xterm-256color", "xterm"), "nnm")
   expect exact.contains("green #7cbf35") and limited.lines()[1].contains("Approximate")

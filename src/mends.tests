@@ -39,14 +39,14 @@ test "the offers for each of the starter's warnings match the plain model" {
   }
 }
 
-test "so do those for any palette" (seed: u32, choice: u8) {
+test "the offers for any palette match the plain model" (seed: u32, choice: u8) {
   set_time_limit(120s)
   draft = Draft.new(colorful_palette(seed))
   ranked = warnings.rank(draft.palette)
   if not ranked.is_empty() { check_offers(draft, ranked[choice % ranked.size].pair) }
 }
 
-test "so do those for identical colors, which tie, even at the ends of the sliders" {
+test "the offers for identical colors, which tie, match the plain model even at the sliders' ends" {
   set_time_limit(120s)
   color = Rgb(u32(each(0x000000, 0xffffff, 0x808080, 0xff0000, 0x0000ff)))
   twins = Palette.starter()

@@ -270,7 +270,7 @@ test "whatever is edited in between, n and p never pass over a warning" (
   check_steps(start.palette(), 1 + presses % 32, turns)
 }
 
-test "nor do they after any of the starter's warnings is cleared" {
+test "n and p pass over no warning after any of the starter's warnings is cleared" {
   set_time_limit(120s)
   change = each(Change.mend, Change.turn_over)
   check_steps(Palette.starter(), each(1..=21), [(change, each(true, false))])

@@ -45,7 +45,7 @@ test "four offers fit 80 by 24, and a tie goes by the order of the swatches" {
   ]
 }
 
-test "harms that don't fit are counted" {
+test "an offer's harms that don't fit are counted" {
   expect frame_after("nnm", (52, 24))
     .text()
     .contains("harms green/yellow, green/br.red, and 1 more")
@@ -67,7 +67,7 @@ test "each offer has the old and the new color beside the other, as the preview 
   }
 }
 
-test "any other key closes the offers, and changes nothing" {
+test "any key but an offer's digit closes the offers, and changes nothing" {
   set_time_limit(120s)
   key = each("\x1b", "4", "0", "9", "m", "M", "l", "u", "r", "n", "x", "v", "w", "q", "y", right)
   expect app_after("lunnm" + key) == app_after("lunnz")
@@ -93,7 +93,7 @@ test "a mended color is nudged just as if nudges had made it" {
   expect app_after("nnm1Hslllll").palette() == Palette.starter()
 }
 
-test "a harm that was warned before isn't new" {
+test "a mend's price doesn't call a harmed pair new if it was warned before" {
   screen = frame_after("nnm3").text()
   expect screen.contains("green #7cbf35") and screen.contains("red | green")
   expect screen.contains("worst first (22)")

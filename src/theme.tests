@@ -107,13 +107,13 @@ test "a theme never takes the palette's place, even if that's yet to be saved" {
   expect Fs.changes_tried == changes
 }
 
-test "nor does it on a disk that ignores case" {
+test "a theme never takes the palette's place on a disk that ignores case" {
   Fs.ignores_case = true
   if each(true, false) { io.save("dusk.CONF", dusk) }
   expect export_from("dusk.CONF") fails WouldReplacePalette {}
 }
 
-test "on other disks, a palette in dusk.CONF has a theme of its own" {
+test "on a disk that heeds case, a palette in dusk.CONF has a theme of its own" {
   io.save("dusk.CONF", dusk)
   for _ in 0..2 { expect export_from("dusk.CONF") == "dusk.conf" }
   expect io.read_text("dusk.CONF") == dusk
@@ -195,7 +195,7 @@ fn expect_untouched_by_export(contents: [u8]) {
   expect not exports() and io.read("dusk.conf") == contents and io.list_names(".") == ["dusk.conf"]
 }
 
-test "a file with a line of any other kind is left as it was, wherever that line is" (
+test "a file with a line that no plain theme has is left as it was, wherever that line is" (
   before: List<(Line, Bool)>,
   name: u8,
   color: Rgb,
@@ -208,7 +208,7 @@ test "a file with a line of any other kind is left as it was, wherever that line
   }
 }
 
-test "so is a theme with a stray byte anywhere" (position: u16, byte: u8) {
+test "a theme with a stray byte anywhere is left as it was" (position: u16, byte: u8) {
   var contents = copy text_of(starter).bytes
 
   // A space, a line break or a digit could leave it a theme.
@@ -217,14 +217,14 @@ test "so is a theme with a stray byte anywhere" (position: u16, byte: u8) {
   expect_untouched_by_export(contents)
 }
 
-test "so is a file that can be written but not read" {
+test "a theme that can be written but not read is left as it was" {
   io.save("dusk.conf", old_theme)
   file_details.chmod("dusk.conf", 0o200)
   expect export_from("dusk.txt") fails io.Error { reason: :denied, .. }
   expect Fs.files["dusk.conf"] == old_theme.bytes and io.list_names(".") == ["dusk.conf"]
 }
 
-test "if another editor saves a palette under the theme's name meanwhile, that isn't lost" {
+test "a palette that another editor saves under the theme's name during an export isn't lost" {
   if each(true, false) { io.save("dusk.conf", old_theme) }
   _ = simulate(
     only: [],
@@ -274,7 +274,7 @@ test "whatever fails during an export, the theme is the old one or the new one" 
   expect found_by_kitty() == text_of(starter) or (not is_exported and found_by_kitty() == before)
 }
 
-test "so it is after a power cut" {
+test "after a power cut during an export, the theme is the old one or the new one" {
   set_time_limit(120s)
   before = any_earlier_theme()
   Disk.power_loss_after = each(0..12)

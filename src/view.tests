@@ -165,7 +165,7 @@ test "with no warning selected, x keeps a color beside the background while eith
     .any(line => line.contains("typical") and line.contains("5.01:1"))
 }
 
-test "that pair stays until an arrow, a warning, or an undo or redo of a third color" {
+test "the pair that x keeps stays until an arrow, a warning, or an undo or redo of a third color" {
   (typed, pair) = each(
     ("xvf?z\x1b", "background | red"),
     ("xlxuxr", "background | red"),
@@ -191,7 +191,7 @@ test "edits are marked until they're undone, and quitting with them asks first" 
   expect screen_after("lql") == screen_after("l")
 }
 
-test "a key that's held with Ctrl or Shift goes back from a question too" {
+test "a key that's held with Ctrl or Shift goes back from a question" {
   expect screen_after("lq" + each("\x18", "\x1b[1;2C")) == screen_after("l")
 }
 
@@ -243,18 +243,18 @@ test "a short screen counts the warnings in the header, however long the name is
   expect top.starts_with(" (edited) d") and top.contains(" 20 warnings ")
 }
 
-test "there, the message after n or p begins with the pair, its score and who does worst" {
+test "on a short screen, the message after n or p begins with the pair, its score and who does worst" {
   message = frame_after(each("nn", "nnnp"), (80, 14)).text().lines()[13]
   expect message.starts_with(" red/green ΔE 1.2 green-blind")
 }
 
-test "it says next if the warning is dimmed, and lasts until the next key" {
+test "the message after n or p says if the warning is dimmed, and lasts until the next key" {
   expect frame_after("p", (80, 14)).text().lines()[13].contains(". Often intended. Easy to confuse")
   expect message_after("p").ends_with("apart. Often intended. x switches sides.")
   expect frame_after("pv", (80, 14)).text().lines()[13].contains("? help")
 }
 
-test "from 18 rows, it's the list that does both" {
+test "from 18 rows, the header has no count of warnings, and only the list names the pair" {
   lines = frame_after("nn", (80, 18)).text().lines()
   expect lines[0].words().list() == ["dusk.txt", "Preview:", "typical", "vision"]
   expect lines[15].contains("red/green")

@@ -1,4 +1,4 @@
-test "each row adds up to 1, which a mistyped digit would spoil" {
+test "each row of each matrix adds up to 1, which a mistyped digit would spoil" {
   for matrix in [green_weak, green_blind, red_weak, red_blind, blue_blind] {
     for row in matrix { expect (row[0] + row[1] + row[2]).is_near(1.0, 0.0000015) }
   }

@@ -159,7 +159,7 @@ test "a contrast and a ΔE that are as far from passing rank the same" {
   expect faint.clarity() == alike.clarity()
 }
 
-test "only these pairs are put last, since that could bury any other" {
+test "only a color and its bright version, and the usual black or white, are put last" {
   (background, black_and_white) = each(
     (0x1b1e24, "background/black white/foreground foreground/bright_white"),
     (0xffffff, "background/white background/bright_white black/foreground"),
