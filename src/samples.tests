@@ -1,4 +1,4 @@
-// Palettes, and a palette's file, for the tests to share.
+// Palettes, and palette files, for the tests to share.
 import arrays
 import random
 import ./document { Document }
@@ -12,6 +12,9 @@ pub fn starter_with(changes: [(Slot, u32)]) -> Palette {
 }
 
 pub fn with_red(color: u32) -> Palette { starter_with([(:red, color)]) }
+
+// A file with comments, and just one color.
+pub const dusk = "# Dusk\nred = #ff0000  # errors\n"
 
 // Returns a file's text: a comment, and then the whole starter palette but for this red.
 pub fn starter_file(red: u32 = 0xe0605a) -> Text {
