@@ -1,87 +1,12 @@
-// Compares the warnings and the numbers on the screen with a plain model, which shares only the
-// color formulas and `is_often_meant` with the editor.
+// Compares the warnings and the numbers on the screen with the plain model.
 import extra/term_ui as ui
 import extra/tui { Frame }
-import ./app { Action, App }
-import ./contrast
-import ./difference
-import ./hsl { Hsl }
-import ./pair { Pair }
-import ./palette { Palette, Slot }
+import ./palette { Slot }
 import ./panels/paint
-import ./samples { clear_palette, colorful_palette }
+import ./plain_warnings { Scores, plain_ranking }
+import ./samples { clear_palette, colorful_palette, with_hue_raised }
 import ./screens { cells, down, frame_after, locate, message_after, right }
 import ./vision { Vision }
-
-// Has a score for each vision, in order.
-type Scores { first: Slot, second: Slot, values: List<Int> }
-
-fn Scores.new(colors: Palette, first: Slot, second: Slot) -> Scores {
-  values = Vision.all.map(vision => {
-    (one, other) = (vision.sees(colors.get(first)), vision.sees(colors.get(second)))
-    if first is :background {
-      Int(contrast.ratio(one, other))
-    } else {
-      difference.between(one, other)
-    }
-  })
-
-  Scores { first, second, values }
-}
-
-fn Scores.fails_at(self, score: Int) -> Bool {
-  score < if @first is :background { 450 } else { 100 }
-}
-
-fn Scores.troubled(self) -> Int { @values.count(score => @fails_at(score)) }
-fn Scores.worst(self) -> Int { @values.min() else panic("there are six") }
-
-fn Scores.text(self, score: Int) -> Text {
-  if @first is :background {
-    "{(F64(score) / 100.0).to_fixed(2)}:1"
-  } else {
-    "ΔE {(F64(score) / 10.0).to_fixed(1)}"
-  }
-}
-
-fn Scores.share_of_passing(self) -> F64 {
-  if @first is :background { F64(@worst() - 100) / 350.0 } else { F64(@worst()) / 100.0 }
-}
-
-fn Scores.is_meant(self, colors: Palette) -> Bool { @pair().is_often_meant(colors) }
-
-fn Scores.names(self) -> Text {
-  if @first is :background { "{@second.label} on bg" } else { "{@first.label}/{@second.label}" }
-}
-
-fn Scores.warning_line(self) -> Text {
-  problem = if @first is :background { "too faint" } else { "look alike" }
-  "{@names()} {problem} {@verdict()}"
-}
-
-// Returns the worst score, and who has it.
-fn Scores.verdict(self) -> Text {
-  worst = Vision.all[@values.find(@worst()) else panic("it's one of them")].label
-  readers = match @troubled() {
-    1 => "{worst}"
-    6 => "everyone"
-    else => "{worst} +{@troubled() - 1}"
-  }
-
-  "{@text(@worst())} {readers}"
-}
-
-fn Scores.pair(self) -> Pair { Pair { first: @first, second: @second } }
-
-fn plain_ranking(colors: Palette) -> List<Scores> {
-  var found = List<Scores>()
-  for at, first in Slot.all {
-    for second in Slot.all[at + 1..] { found.push(Scores(colors, first, second)) }
-  }
-
-  found.retain(scores => scores.troubled() > 0)
-  found.sorted_by(scores => (scores.is_meant(colors), scores.share_of_passing()))
-}
 
 // Returns the words from this cell to the panel's border, with single spaces between them.
 fn words_from(frame: Frame, column: Int, row: Int) -> Text {
@@ -96,10 +21,6 @@ fn words_from(frame: Frame, column: Int, row: Int) -> Text {
 
 // Returns the keys that choose this slot when the editor opens.
 fn keys_to(slot: Slot) -> Text { right.repeat(slot.column() + 7) + down.repeat(slot.row()) }
-
-fn with_hue_raised(start: Palette, slot: Slot) -> Palette {
-  start.with_color(slot, Hsl.from_rgb(start.get(slot)).nudged(:hue, 500).to_rgb())
-}
 
 test "the list has every warning of the edited colors, in order, under any preview" (
   seed: u32,
@@ -153,127 +74,6 @@ test "n brings any warning into view on a small screen, with each vision's score
     expect words_from(frame, border + 1, top + at)
       == "{Vision.all[at].label}{sample} {scores.text(score)}{mark}"
   }
-}
-
-test "a screen of any height counts the warnings, and names the selected one" (
-  seed: u32,
-  choice: u8,
-  preview: Vision,
-  extra_columns: u8,
-  name_size: u8,
-) {
-  set_time_limit(120s)
-  start = colorful_palette(seed)
-  colors = with_hue_raised(start, :red)
-  expected = plain_ranking(colors)
-  if expected.is_empty() { return }
-
-  // This is room for the longest pair, score and vision.
-  columns = 48 + extra_columns % 48
-  row = choice % min(expected.size, 4)
-  typed = "H" + "v".repeat(Int(preview)) + "n".repeat(row + 1)
-  for rows in [2, 3 + choice % 14, 17, 18, 19 + choice % 30] {
-    frame = frame_after(typed, (columns, rows), start, "d".repeat(1 + name_size))
-    lines = frame.text().lines()
-    if rows < 18 {
-      expect lines[0].starts_with(" (edited)")
-      expect lines[0].contains(" {expected.size.with_noun("warning", "warnings")} ")
-      expect lines[rows - 1].starts_with(" {expected[row].names()} {expected[row].verdict()}. ")
-    } else {
-      expect not lines[0].contains("warning")
-
-      // The narrowest of these lists has room for 11 letters of a name.
-      expect ui.highlighted_text(frame).contains(expected[row].names().first_bytes(11))
-    }
-  }
-}
-
-test "a short screen's count is right for one warning, and for none" {
-  clear = clear_palette()
-  twins = clear.with_color(:red, clear.get(:green))
-  (start, count) = each((clear, " 0 warnings "), (twins, " 1 warning "))
-  expect frame_after("", (80, 14), start).text().lines()[0].contains(count)
-}
-
-// Returns the pair that's `step` places from the selected one, which was selected in `earlier`. If
-// it's no longer warned, it's put back in the list as it was then.
-fn plain_neighbor(colors: Palette, selected: Pair, earlier: Palette, step: Int) -> Pair {
-  var rows = List<(Scores, Bool)>()
-  for at, first in Slot.all {
-    for second in Slot.all[at + 1..] {
-      scores = Scores(colors, first, second)
-      if scores.troubled() > 0 {
-        rows.push((scores, scores.is_meant(colors)))
-      } else if scores.pair() == selected {
-        rows.push((Scores(earlier, first, second), scores.is_meant(earlier)))
-      }
-    }
-  }
-
-  rows.sort_by(((scores, is_meant)) => (is_meant, scores.share_of_passing()))
-  row = rows.find_where(((scores, _)) => scores.pair() == selected) else panic("it's in the list")
-  rows[(row + step).floor_mod(rows.size)].0.pair()
-}
-
-type Start = starter | colorful(seed: u32) | few_colors(choices: [u8; 18])
-
-fn Start.palette(self) -> Palette {
-  match self {
-    :starter => Palette.starter()
-    :colorful(seed) => colorful_palette(seed)
-    // Many of these pairs tie.
-    :few_colors(choices) => {
-      var colors = Palette.starter()
-      for at, choice in choices {
-        colors.colors[at] = Palette.starter().colors[(at + choice) % 6]
-      }
-
-      colors
-    }
-  }
-}
-
-// Turning over a pair's other color can make the background light, which changes what's dimmed.
-type Change = nothing | mend | lighten(steps: u8) | darken(steps: u8) | turn_over | undo
-
-fn Change.actions(self) -> List<Action> {
-  match self {
-    :nothing => []
-    :mend => [:offer_mends, :take_offer(1)]
-    :lighten(steps) => List.filled(1 + steps % 8, Action.raise(:lightness))
-    :darken(steps) => List.filled(1 + steps % 8, Action.lower(:lightness))
-    :turn_over => [:switch_sides] + List.filled(25, Action.raise(:lightness))
-    :undo => [:undo]
-  }
-}
-
-fn check_steps(start: Palette, presses: Int, turns: [(Change, Bool)]) {
-  var app = App.new(start, "dusk.txt"), earlier = start
-  if app.warnings().is_empty() { return }
-  for _ in 0..presses { _ = app.apply(:next_warning) }
-  for (change, is_forward) in turns {
-    selected = app.compared()
-    for action in change.actions() { _ = app.apply(action) }
-    _ = app.apply(if is_forward { :next_warning } else { :previous_warning })
-    expect app.compared()
-      == plain_neighbor(app.palette(), selected, earlier, if is_forward { 1 } else { -1 })
-    if app.warnings().any(warning => warning.pair == app.compared()) { earlier = app.palette() }
-  }
-}
-
-test "whatever is edited in between, n and p never pass over a warning" (
-  start: Start,
-  presses: u8,
-  turns: [(Change, Bool); 3],
-) {
-  set_time_limit(120s)
-  check_steps(start.palette(), 1 + presses % 32, turns)
-}
-
-test "n and p pass over no warning after any of the starter's warnings is cleared" {
-  set_time_limit(120s)
-  change = each(Change.mend, Change.turn_over)
-  check_steps(Palette.starter(), each(1..=21), [(change, each(true, false))])
 }
 
 test "the swatches and the tuner give the real colors' numbers, under any preview" (

@@ -2,6 +2,7 @@
 import arrays
 import random
 import ./document { Document }
+import ./hsl { Hsl }
 import ./palette { Palette, Slot, slot_count }
 import ./rgb { Rgb }
 
@@ -12,6 +13,11 @@ pub fn starter_with(changes: [(Slot, u32)]) -> Palette {
 }
 
 pub fn with_red(color: u32) -> Palette { starter_with([(:red, color)]) }
+
+// Returns the palette after one press of H on this color.
+pub fn with_hue_raised(start: Palette, slot: Slot) -> Palette {
+  start.with_color(slot, Hsl.from_rgb(start.get(slot)).nudged(:hue, 500).to_rgb())
+}
 
 // A file with comments, and just one color.
 pub const dusk = "# Dusk\nred = #ff0000  # errors\n"

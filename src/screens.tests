@@ -18,6 +18,8 @@ pub fn frame_after(
   play(typed, size, start, name).1
 }
 
+pub fn screen_after(typed: Str) -> Text { frame_after(typed).text() }
+
 pub fn app_after(typed: Str, start: Palette = Palette.starter()) -> App {
   play(typed, (80, 24), start, "dusk.txt").0
 }

@@ -3,10 +3,8 @@ import extra/tui { Frame }
 import ./palette { Palette, Slot }
 import ./panels/paint
 import ./rgb { Rgb }
-import ./screens { down, frame_after, left, message_after, render, right }
+import ./screens { down, frame_after, left, message_after, render, right, screen_after }
 import ./vision { Vision }
-
-fn screen_after(typed: Str) -> Text { frame_after(typed).text() }
 
 // Looks only in the grid, since the side-by-side panel shows every vision at once.
 fn has_swatch(frame: Frame, color: Rgb) -> Bool {
@@ -115,40 +113,6 @@ test "selecting a warning puts its colors side by side, as each vision sees them
   expect screen_after("nn\x1b").contains("background | red")
 }
 
-test "the list scrolls to every warning, and wraps" {
-  for presses in 1..=21 {
-    frame = frame_after("n".repeat(presses))
-    expect frame.text().contains("({presses} of 21)") and not ui.highlighted_text(frame).is_blank()
-  }
-
-  expect screen_after("n".repeat(22)).contains("(1 of 21)")
-  expect screen_after("p").contains("(21 of 21)")
-  expect screen_after("\t\t\x1b[Z").contains("(1 of 21)")
-}
-
-test "a pair stays side by side while it's mended, and then n goes on from where it was" {
-  mend = "nnx" + "L".repeat(10)
-  screen = screen_after(mend)
-  expect screen.contains("red | green") and not screen.contains("red/green")
-  expect screen_after("nnx").contains("green #6fa04a")
-    and screen_after("nnxx").contains("red #e0605a")
-  expect screen_after(mend + "n").contains("(2 of ") and screen_after(mend + "p").contains("(1 of ")
-}
-
-test "once the selected warning is mended, n and p go on from the place that it would have" {
-  set_time_limit(120s)
-  (typed, next, previous): (Text, Str, Str) = each(
-    ("nnnnm1", "blue/magenta", "br.blue/br.magenta"),
-    ("nnnnnm1", "yellow/br.green", "white/br.cyan"),
-    ("n".repeat(9) + "M", "red on bg", "blue/magenta"),
-    ("n".repeat(15) + "m1", "blue/cyan", "cyan/white"),
-    ("nm1", "red/green", "foreground/br.white"),
-  )
-
-  expect ui.highlighted_text(frame_after(typed + "n")).starts_with("{next} ")
-  expect ui.highlighted_text(frame_after(typed + "p")).starts_with("{previous} ")
-}
-
 test "with no warning selected, x keeps a color beside the background while either is tuned" {
   for (typed, chosen, pair) in [
     ("xl", "background #17191e", "background | red"),
@@ -234,45 +198,6 @@ test "a small screen still shows the pair, as its worst visions see it" {
 
 test "a narrow screen still marks a red that only the red-blind and red-weak can't read" {
   expect frame_after("", size: (56, 20)).text().lines()[4].contains("4.76!")
-}
-
-test "a short screen counts the warnings in the header, however long the name is" {
-  name: Text = each("dusk.txt", "d".repeat(100))
-  expect frame_after("", (80, 14), name: name).text().lines()[0].contains(" 21 warnings ")
-  top = frame_after("nnm1", (80, 14), name: name).text().lines()[0]
-  expect top.starts_with(" (edited) d") and top.contains(" 20 warnings ")
-}
-
-test "on a short screen, the message after n or p begins with the pair, its score and who does worst" {
-  message = frame_after(each("nn", "nnnp"), (80, 14)).text().lines()[13]
-  expect message.starts_with(" red/green ΔE 1.2 green-blind")
-}
-
-test "the message after n or p says if the warning is dimmed, and lasts until the next key" {
-  expect frame_after("p", (80, 14)).text().lines()[13].contains(". Often intended. Easy to confuse")
-  expect message_after("p").ends_with("apart. Often intended. x switches sides.")
-  expect frame_after("pv", (80, 14)).text().lines()[13].contains("? help")
-}
-
-test "from 18 rows, the header has no count of warnings, and only the list names the pair" {
-  lines = frame_after("nn", (80, 18)).text().lines()
-  expect lines[0].words().list() == ["dusk.txt", "Preview:", "typical", "vision"]
-  expect lines[15].contains("red/green")
-  expect lines[17] == " Easy to confuse: they're under ΔE 10.0 apart. x switches sides."
-}
-
-test "a short screen still says that a save has failed" {
-  var app = App.new(Palette.starter(), "dusk.txt"), session = ui.Session.new((80, 15))
-  app.mark_failed("Not saved: the disk is full")
-  expect render(edit app, edit session).text().contains("Not saved: the disk is full")
-}
-
-test "on a screen of any height, the bottom has the message, or else the keys" {
-  set_time_limit(120s)
-  size = (each(40, 80), each(2..=48))
-  lines = frame_after("u", size).text().lines()
-  expect lines.last_items(2).any(line => line.contains("Nothing to undo."))
-  expect frame_after("", size).text().lines()[size.1 - 1].contains("? help")
 }
 
 test "any keys can be pressed, with any palette, on a screen of any size" (
