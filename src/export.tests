@@ -1,6 +1,7 @@
 // Presses e in the real main, on a fake terminal. Names, links and faults are in theme.tests.
 import file_details
 import io
+import tasks
 import ./main as program
 import ./rig { Seen, seen_after, seen_after_each }
 import ./samples { starter_file }
@@ -141,6 +142,31 @@ test "a plain theme is replaced unasked, and so is an empty file" {
   seen = seen_after_each(["e", "le"])
   expect seen.all(look => look.message() == "Exported dusk.conf.")
   expect seen[0].theme() == starter_theme and seen[1].theme() == theme_with(["color1 #de5851"])
+}
+
+test "a second export has the same message, but rewrites the theme only if a color has changed" {
+  io.save("dusk.dark", starter_file())
+  Env.arguments = ["dusk.dark"]
+  (keys, is_changed) = each(("e", false), ("le", true))
+  (seen, first_written) = tasks.all(
+    () => seen_after_each(["e", keys]),
+    () => {
+      _ = tasks.sleep(1500ms)
+      io.stat("dusk.conf")
+    },
+  )
+
+  expect seen.all(look => look.message() == "Exported dusk.conf.")
+  expect (io.stat("dusk.conf") != first_written) == is_changed
+}
+
+test "palettes whose names differ only in their extension share a theme" {
+  io.save("dusk.dark", starter_file())
+  io.save("dusk.light", "red = #cc3333\n")
+  Env.arguments = ["dusk.dark"]
+  expect seen_after("ee").theme() == starter_theme
+  Env.arguments = ["dusk.light"]
+  expect seen_after("e").theme() == theme_with(["color1 #cc3333"])
 }
 
 test "if a folder has the theme's name, nothing is left behind and the editor carries on" {

@@ -1,5 +1,6 @@
 // What the real main leaves behind when it ends: a rescue copy, and the colors that it prints. The
 // copies' names are in rescue.tests.
+import file_details
 import io
 import tasks
 import ./document { Document }
@@ -40,6 +41,18 @@ test "closing the terminal after M leaves a copy with the colors that w would ha
   expect saved() == starter_file()
   expect Document.parse(rescued).palette() == screens.app_after("M").palette()
   expect run_with("Mwq") == 0 and saved() == rescued
+}
+
+test "a palette that's a link is saved through it, and has its rescue copy beside the link" {
+  io.save("real.txt", "red = #cc3333\n")
+  file_details.make_symlink("real.txt", "dusk.txt")
+  file_details.make_hard_link("real.txt", "backup.txt")
+  _ = play([:keys("lwl"), close_terminal])
+  expect file_details.link_target("dusk.txt") == "real.txt".bytes
+  expect io.read_text("real.txt").starts_with("red = #c43131\n")
+  expect io.read_text("backup.txt") == "red = #cc3333\n"
+  expect io.list_names(".") == ["backup.txt", "dusk.txt", "dusk.txt.unsaved", "real.txt"]
+  expect io.read_text("dusk.txt.unsaved").starts_with("red = #bc2f2f\n")
 }
 
 test "if a rescue copy can't be written, the edits are printed with the reason" {
@@ -106,6 +119,14 @@ test "a saved color that the file has lost is rescued, even if it was never nudg
   close_after_change_elsewhere(starter_file(red: 0xde5851).replace("#6fa04a", "#00ff00"))
   expect io.read_text("dusk.txt.unsaved").contains("\nred = #de5851\ngreen = #6fa04a\n")
   expect Stdout.out.ends_with("# These edits weren't saved:\ngreen = #6fa04a\n")
+}
+
+test "if some colors are unsaved, only those are printed, though the copy has them all" {
+  io.save("dusk.txt", starter_file())
+  theirs = starter_file(red: 0xde5851).replace("#6fa04a", "#00ff00")
+  _ = play([:keys("lwl"), :change_elsewhere(theirs), :signal(:term)])
+  expect io.read_text("dusk.txt.unsaved").contains("\nred = #dd4f49\ngreen = #6fa04a\n")
+  expect Stdout.out.ends_with("# These edits weren't saved:\nred = #dd4f49\n")
 }
 
 test "there's no rescue copy if something else has changed the file, but kept the colors" {

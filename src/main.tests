@@ -1,7 +1,7 @@
 // Starting and quitting the real main. It's also run by opening.tests, saving.tests, export.tests,
 // leftovers.tests, signals.tests, terminals.tests and session.tests.
-import ./rig { run_with, saved }
-import ./samples { dusk }
+import ./rig { play, run_with, saved, seen_after_each }
+import ./samples { dusk, starter_file }
 
 with rig
 
@@ -21,4 +21,23 @@ test "with no argument, the file is palette.txt" {
 test "quitting with edits can save them" {
   io.save("dusk.txt", dusk)
   expect run_with(each("lqw", "l\x03w")) == 0 and saved().contains("#f50000")
+}
+
+test "with nothing unsaved, Ctrl-C at the help or the offers ends the editor" {
+  io.save("dusk.txt", starter_file())
+  expect run_with(each("?", "m") + "\x03") == 130
+}
+
+test "with edits, Ctrl-C only closes the help or the offers" {
+  io.save("dusk.txt", starter_file())
+  (opener, title) = each(("?", "╭ Help "), ("m", "╭ Mends for "))
+  seen = seen_after_each(["l", opener, "\x03"])
+  expect seen[1].screen.contains(title)
+  expect seen[2].screen == seen[0].screen and seen[2].screen.starts_with(" (edited) ")
+}
+
+test "Ctrl-L leaves the quit question open" {
+  io.save("dusk.txt", starter_file())
+  run = play([:keys("lq"), :keys("\x0c"), :keys("y")])
+  expect run.after[1].screen.contains("quit without saving") and run.exit_code == 0
 }

@@ -65,6 +65,17 @@ test "if the folder has gone, a failed save leaves even saved colors unsaved" {
   expect Stdout.out.contains("\nred = #c43131\n")
 }
 
+test "the quit question counts every color that a failed save found missing" {
+  Env.arguments = ["themes/dusk.txt"]
+  io.make_folders("themes")
+  io.save("themes/dusk.txt", "red = #cc3333\n")
+  run = play([:keys("l"), :remove_folder("themes"), :keys("wuq"), :keys("y")])
+  expect run.after[2].screen.contains("You've edited 18 colors without saving.")
+  expect Stdout.out.ends_with(
+    starter_file(red: 0xcc3333).replace("Dusk", "These edits weren't saved:")
+  )
+}
+
 test "once the disk has recovered from a failed save, the next one doesn't blame anyone else" {
   io.save("dusk.txt", dusk)
   Fs.syncs_before_failure = 1

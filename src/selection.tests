@@ -18,6 +18,11 @@ test "the list scrolls to every warning, and wraps" {
   expect screen_after("\t\t\x1b[Z").contains("(1 of 21)")
 }
 
+test "N selects the previous warning, as p does" {
+  screen = screen_after("nnnN")
+  expect screen.contains("red | green") and screen.contains("(2 of 21)")
+}
+
 test "a pair stays side by side while it's mended, and then n goes on from where it was" {
   mend = "nnx" + "L".repeat(10)
   screen = screen_after(mend)

@@ -42,6 +42,17 @@ test "each key nudges its own channel" {
   expect screen_after("ffH").contains("hue          8°")
 }
 
+test "the tuner gives the background the foreground's contrast" {
+  lines = screen_after(left + left).lines()
+  expect lines[8].starts_with("╭ background #1b1e24 ─")
+  expect lines[12].starts_with("│ contrast   12.02:1 AAA for text ")
+}
+
+test "the tuner's title says when the steps are fine" {
+  expect screen_after("{left}{left}f").contains("╭ background #1b1e24 · fine steps ─")
+  expect screen_after("{left}{left}ff") == screen_after(left + left)
+}
+
 test "the contrast follows every nudge, including the background's" {
   expect screen_after("l").contains("contrast   4.46:1 too low")
   expect not screen_after(left + left + "L").contains("4.76")
@@ -50,6 +61,11 @@ test "the contrast follows every nudge, including the background's" {
 test "undo and redo go to the color that they change" {
   expect screen_after("l" + right + "u") == screen_after("")
   expect screen_after("lu" + right + "r") == screen_after("l")
+}
+
+test "U redoes, as r does" {
+  screen = screen_after("nnnNluU")
+  expect screen.contains("red #de5851") and screen.starts_with(" (edited) ")
 }
 
 test "a key that can't change the color says why" {
@@ -111,6 +127,12 @@ test "selecting a warning puts its colors side by side, as each vision sees them
 
   expect frame.text().contains("ΔE 1.2 !")
   expect screen_after("nn\x1b").contains("background | red")
+}
+
+test "selecting a warning of low contrast says that the color is hard to read" {
+  expect screen_after("n".repeat(10)).contains("background | red")
+  expect message_after("n".repeat(10))
+    == "Hard to read: contrast is under 4.50:1. x switches sides."
 }
 
 test "with no warning selected, x keeps a color beside the background while either is tuned" {
