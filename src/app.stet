@@ -95,6 +95,28 @@ pub fn App.unsaved(self) -> List<Slot> {
   Slot.all.filter(slot => @palette().get(slot) != @saved.get(slot) or @in_doubt.has(slot))
 }
 
+spec fn App.has_nothing_unsaved(self) -> Bool { @draft.palette == @saved and @in_doubt.is_empty() }
+
+pub fn App.mark_saved(edit self, palette: Palette) {
+  claim @saved == palette
+
+  @saved = palette
+  @in_doubt.clear()
+}
+
+// After a save that didn't succeed, the colors that the file lacks stay unsaved until one does,
+// even if they're undone. So do the edits, if the save may have written them all the same.
+pub fn App.mark_not_saved(edit self, lacking: [Slot], may_have_written: Bool) {
+  claim every slot: Slot {
+    is_edited = @draft.palette.get(slot) != @saved.get(slot)
+    @in_doubt.has(slot)
+      == ((old @in_doubt).has(slot) or lacking.has(slot) or (may_have_written and is_edited))
+  }
+
+  kept = if may_have_written { @unsaved() } else { @in_doubt }
+  @in_doubt = Slot.all.filter(slot => kept.has(slot) or lacking.has(slot))
+}
+
 // Returns the color to draw for this slot.
 pub fn App.shown(self, slot: Slot) -> Rgb { @preview.sees(@palette().get(slot)) }
 
@@ -205,14 +227,12 @@ pub fn App.apply(edit self, action: Action) -> Request? {
 
   // It quits only if everything is saved, or after a yes.
   claim if result is some(:quit) {
-    (@draft.palette == @saved and @in_doubt.is_empty())
-      or (old @dialog == :quit and action is :confirm)
+    @has_nothing_unsaved() or (old @dialog == :quit and action is :confirm)
   }
 
   // Ctrl-C asks once if there are edits, and otherwise ends the editor.
   claim (result == :interrupt)
-    == (action is :interrupt
-      and (old @dialog == :quit or (@draft.palette == @saved and @in_doubt.is_empty())))
+    == (action is :interrupt and (old @dialog == :quit or @has_nothing_unsaved()))
 
   // Nor can it refuse to quit: it does so or asks, and an answer does what the question offered.
   claim if action is :quit and (old @dialog) is none { result is some(:quit) or @dialog == :quit }
@@ -304,43 +324,18 @@ fn App.answer(edit self, dialog: Dialog, action: Action) -> Request? {
   }
 }
 
-pub fn App.mark_saved(edit self, palette: Palette) {
-  claim @saved == palette
-
-  @saved = palette
-  @in_doubt.clear()
-  @message = "Saved."
-}
-
 pub fn App.ask_to_overwrite(edit self, then_quits: Bool) {
   claim @dialog == :overwrite(then_quits)
 
   @dialog = :overwrite(then_quits)
 }
 
-pub fn App.mark_failed(edit self, message: Str) {
-  // What it was meant to save stays unsaved, even if it's then undone.
-  claim every slot: Slot {
-    @draft.palette.get(slot) == @saved.get(slot) or @in_doubt.has(slot)
-  }
-
+// Shows a message, and changes nothing else.
+pub fn App.tell(edit self, message: Str) {
   claim @message == message
 
-  @in_doubt = @unsaved()
   @message = message
 }
-
-// These colors stay unsaved until a save succeeds, whatever is done to them.
-pub fn App.mark_lacking(edit self, lacking: [Slot]) {
-  claim every slot: Slot {
-    @in_doubt.has(slot) == ((old @in_doubt).has(slot) or lacking.has(slot))
-  }
-
-  @in_doubt = Slot.all.filter(slot => @in_doubt.has(slot) or lacking.has(slot))
-}
-
-// Shows a message, and changes nothing else.
-pub fn App.tell(edit self, message: Str) { @message = message }
 
 fn App.choose(edit self, slot: Slot) {
   proved require @dialog is none

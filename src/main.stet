@@ -11,9 +11,9 @@ import tasks
 import terminal
 import unix { SignalKind }
 import extra/term_ui as ui
-import ./app { App, Request }
+import ./app { App, Request, Save }
 import ./document
-import ./palette { Palette }
+import ./palette { Palette, Slot }
 import ./palette_file { PaletteFile }
 import ./rescue { Copies }
 import ./theme { Theme }
@@ -131,11 +131,17 @@ fn State.carry_out(edit self, request: Request) {
   }
 
   // A save that fails is never passed over in silence.
-  claim after PaletteFile.save(_, _, _) failed _ {
-    App.ask_to_overwrite called or App.mark_failed called
+  claim after PaletteFile.save(_, _, _) failed _ { App.ask_to_overwrite called or App.tell called }
+  claim after PaletteFile.save(_, _, _) failed palette_file.ChangedElsewhere(_) {
+    App.ask_to_overwrite called
   }
 
-  claim after PaletteFile.save(_, _, _) failed io.Error(_) { App.mark_failed called }
+  // If the disk is at fault, the user is told, and the edits stay unsaved even if they're undone.
+  claim after PaletteFile.save(_, _, _) failed io.Error(_) {
+    App.tell called and every slot: Slot {
+      @app.draft.palette.get(slot) == @app.saved.get(slot) or @app.in_doubt.has(slot)
+    }
+  }
 
   // Whether it fails or asks, each color that the file then lacks is left unsaved.
   claim after PaletteFile.save(_, palette, _) failed _ {
@@ -148,22 +154,25 @@ fn State.carry_out(edit self, request: Request) {
   claim if ui.quit called { @exit_code is not none } else { @exit_code == old @exit_code }
   claim @app.draft == old @app.draft
 
-  save = match request {
-    :save(save) => save
-    :export(palette) => return @export(palette)
-    :quit => return @end(0)
-    :interrupt => return @end(interrupted_code)
+  match request {
+    :save(save) => @save(save)
+    :export(palette) => @export(palette)
+    :quit => @end(0)
+    :interrupt => @end(interrupted_code)
   }
+}
 
+fn State.save(edit self, save: Save) {
   @file.save(save.palette, save.overwrites) catch e {
-    @app.mark_lacking(@file.lacks(save.palette))
+    @app.mark_not_saved(@file.lacks(save.palette), may_have_written: e is io.Error(_))
     return match e {
       palette_file.ChangedElsewhere(_) => @app.ask_to_overwrite(save.then_quits)
-      io.Error(error) => @app.mark_failed("Not saved: {error.reason}")
+      io.Error(error) => @app.tell("Not saved: {error.reason}")
     }
   }
 
   @app.mark_saved(save.palette)
+  @app.tell("Saved.")
   if save.then_quits { @end(0) }
 }
 

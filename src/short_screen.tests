@@ -74,7 +74,7 @@ test "a screen of any height counts the warnings, and names the selected one" (
 
 test "a short screen still says that a save has failed" {
   var app = App.new(Palette.starter(), "dusk.txt"), session = ui.Session.new((80, 15))
-  app.mark_failed("Not saved: the disk is full")
+  app.tell("Not saved: the disk is full")
   expect render(edit app, edit session).text().contains("Not saved: the disk is full")
 }
 
