@@ -29,11 +29,7 @@ pub type App {
   // The pair that x was pressed on, with no warning selected.
   kept_pair: Pair? = none,
   // What there is to say about the last action.
-  pub readonly message: Text = "",
-  // This is set if the last action was an edit that changed which pairs are warned.
-  pub readonly price: Price? = none,
-  // This is set if the last action selected a warning.
-  pub readonly just_selected: Warning? = none,
+  pub readonly message: Message? = none,
 }
   claim if @kept_pair is some(pair) { @selection is none and pair.has(@chosen) }
   // The offers that are open are true of the colors as they are now.
@@ -76,12 +72,19 @@ pub type Action =
 
 pub type Dialog = help | offers(List<Mend>) | quit | overwrite(then_quits: Bool)
 
+pub type Message =
+  | text(Text)
+  // An edit has changed which pairs are warned, and has nothing else to say.
+  | price(Price)
+  // This warning has just been selected.
+  | selected(Warning)
+
 // What the app asks of the world outside it.
 pub type Request = save(Save) | export(Palette) | quit | interrupt
 pub data Save { palette: Palette, overwrites: Bool = false, then_quits: Bool = false }
 
-pub fn App.new(palette: Palette, file_name: Str, greeting: Str = "") -> App {
-  App { draft: Draft.new(palette), file_name, saved: palette, message: greeting }
+pub fn App.new(palette: Palette, file_name: Str) -> App {
+  App { draft: Draft.new(palette), file_name, saved: palette }
 }
 
 pub fn App.palette(self) -> Palette { @draft.palette }
@@ -148,7 +151,7 @@ fn pair_on_show(selection: Warning?, kept_pair: Pair?, chosen: Slot) -> Pair {
   Pair { first: :background, second: if chosen is :background { :foreground } else { chosen } }
 }
 
-// This leaves out the dialog and the message.
+// This compares all but the dialog, the message and the file's name.
 pub spec fn App.is_unchanged_from(self, before: App) -> Bool {
   @draft == before.draft
     and (@saved, @in_doubt) == (before.saved, before.in_doubt)
@@ -252,15 +255,18 @@ pub fn App.apply(edit self, action: Action) -> Request? {
         | (:offers(_), :offer_mends)
   }
 
-  @message.clear()
-  @price = none
-  @just_selected = none
+  @message = none
   asked = @dialog.take()
   if action is :interrupt and (asked == :quit or @unsaved().is_empty()) { return :interrupt }
 
   before = @palette()
   request = if asked is some(dialog) { @answer(dialog, action) } else { @perform(action) }
-  if @palette() != before { @price = Price.between(before, @palette()) }
+  if @message is none
+      and @palette() != before
+      and Price.between(before, @palette()) is some(price) {
+    @message = :price(price)
+  }
+
   request
 }
 
@@ -283,16 +289,8 @@ fn App.perform(edit self, action: Action) -> Request? {
     :deselect => @selection = none
     :offer_mends => @offer_mends()
     :take_harmless_mends => @take_harmless_mends()
-    :undo => if @draft.undo() is some(scope) {
-      @turn_to(scope)
-    } else {
-      @message = "Nothing to undo."
-    }
-    :redo => if @draft.redo() is some(scope) {
-      @turn_to(scope)
-    } else {
-      @message = "Nothing to redo."
-    }
+    :undo => if @draft.undo() is some(scope) { @turn_to(scope) } else { @tell("Nothing to undo.") }
+    :redo => if @draft.redo() is some(scope) { @turn_to(scope) } else { @tell("Nothing to redo.") }
     :save => return :save(Save { palette: @palette() })
     :export => return :export(@palette())
     :quit => if @unsaved().is_empty() { return :quit } else { @dialog = :quit }
@@ -331,10 +329,10 @@ pub fn App.ask_to_overwrite(edit self, then_quits: Bool) {
 }
 
 // Shows a message, and changes nothing else.
-pub fn App.tell(edit self, message: Str) {
-  claim @message == message
+pub fn App.tell(edit self, text: Str) {
+  claim @message is some(:text(shown)) and shown == text
 
-  @message = message
+  @message = :text(text)
 }
 
 fn App.choose(edit self, slot: Slot) {
@@ -354,11 +352,11 @@ fn App.nudge(edit self, channel: Channel, step: Int) {
   proved require @dialog is none
 
   if not @draft.nudge(@chosen, channel, step) {
-    @message = "The {channel.name} can't go any {if step > 0 { "higher" } else { "lower" }}."
+    @tell("The {channel.name} can't go any {if step > 0 { "higher" } else { "lower" }}.")
   } else if channel is not :lightness and @draft.tuning(@chosen).lightness is 0 | hsl.full_amount {
-    @message = "Black and white have no {channel.name} to see. Change the lightness first."
+    @tell("Black and white have no {channel.name} to see. Change the lightness first.")
   } else if channel is :hue and @draft.tuning(@chosen).saturation == 0 {
-    @message = "Gray has no hue to see. Raise the saturation with S."
+    @tell("Gray has no hue to see. Raise the saturation with S.")
   }
 }
 
@@ -368,9 +366,9 @@ fn App.offer_mends(edit self) {
   if not offers.is_empty() {
     @dialog = :offers(offers)
   } else if warnings.check(@palette(), pair) is none {
-    @message = "{pair.label()} passes already."
+    @tell("{pair.label()} passes already.")
   } else {
-    @message = "{pair.label()} has no mend within reach."
+    @tell("{pair.label()} has no mend within reach.")
   }
 }
 
@@ -379,10 +377,12 @@ fn App.take_harmless_mends(edit self) {
 
   before = @warnings().size.with_noun("warning", "warnings")
   changed = mends.take_harmless(edit @draft)
-  @message = if changed == 0 {
-    "Nothing changed: found no harmless mend of size {difference.text(mends.max_harmless_size)} or less."
+  if changed == 0 {
+    limit = difference.text(mends.max_harmless_size)
+    @tell("Nothing changed: found no harmless mend of size {limit} or less.")
   } else {
-    "{changed.with_noun("color", "colors")} changed, and {before} became {@warnings().size}."
+    after = @warnings().size
+    @tell("{changed.with_noun("color", "colors")} changed, and {before} became {after}.")
   }
 }
 
@@ -390,12 +390,12 @@ fn App.select_warning(edit self, is_forward: Bool) {
   proved require @dialog is none
 
   warning = warnings.neighbor(@palette(), @selection, is_forward)
-    else return @message.add("There are no warnings.")
+    else return @tell("There are no warnings.")
 
   pair = warning.pair
   @kept_pair = none
   @selection = warning
-  @just_selected = warning
+  @message = :selected(warning)
   if pair.first is :background {
     @chosen = pair.second
   } else if not pair.has(@chosen) {

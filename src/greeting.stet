@@ -2,9 +2,10 @@
 import ./palette_file { PaletteFile }
 
 // Names the latest rescue copy, if there is one, and says which colors came from the starter.
-pub fn text(file: PaletteFile, latest_copy: Text?) -> Text {
+pub fn text(file: PaletteFile, latest_copy: Text?) -> Text? {
   notice = if latest_copy is some(name) { "{name} holds unsaved edits. " } else { "" }
-  (notice + about_starter(file)).trim_end()
+  message = (notice + about_starter(file)).trim_end()
+  if message.is_empty() { none } else { message }
 }
 
 fn about_starter(file: PaletteFile) -> Text {

@@ -28,12 +28,9 @@ pub fn State.open(name: Setting) -> State {
   path: Path = "{name}"
   file = PaletteFile.open(path)
   copies = Copies.beside(name)
-  State {
-    app: App.new(file.document.palette(), path.display(), greeting.text(file, copies.latest())),
-    file,
-    copies,
-    theme: Theme.beside(name),
-  }
+  var app = App.new(file.document.palette(), path.display())
+  if greeting.text(file, copies.latest()) is some(text) { app.tell(text) }
+  State { app, file, copies, theme: Theme.beside(name) }
 }
 
 // Returns whether the screen, which has closed, did so without the user's quitting.

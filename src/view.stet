@@ -2,7 +2,7 @@
 import colors { ColorSupport }
 import extra/term_ui as ui
 import extra/tui { Style }
-import ./app { App, Request }
+import ./app { App, Message, Request }
 import ./keys
 import ./panels/comparison
 import ./panels/dialogs
@@ -12,9 +12,10 @@ import ./panels/ranking
 import ./panels/sample
 import ./panels/swatches
 import ./panels/tuner
+import ./price { Price }
 
 // On a shorter screen, the list of warnings is cut off.
-const rows_for_warnings = 18
+fn shows_list(rows: Size) -> Bool { rows >= 18 }
 
 // This runs again after every key, so the state changes only inside a handler.
 pub fn show(edit app: App, support: ColorSupport) -> Request? {
@@ -31,14 +32,13 @@ pub fn show(edit app: App, support: ColorSupport) -> Request? {
 
 fn draw(app: App, support: ColorSupport) {
   ui.with_size((columns, rows) => {
-    is_list_hidden = rows < rows_for_warnings
-    header(app, columns, is_list_hidden)
+    header(app, columns, rows)
 
     // If the screen is too short, it's the panels that are cut off, and not the footer.
     footer_height = if rows >= 24 { 2 } else { 1 }
     height = max(rows - 1 - footer_height, 0)
     ui.column(height: :fixed(height), () => panels(app, support, columns, rows))
-    footer(app, columns, footer_height, is_list_hidden)
+    footer(app.message.map(message => message_line(message, columns, rows)), columns, footer_height)
   })
 
   if app.dialog is some(dialog) { dialogs.show(app, dialog) }
@@ -57,13 +57,13 @@ fn panels(app: App, support: ColorSupport, columns: Size, rows: Size) {
   })
 }
 
-fn header(app: App, columns: Size, is_list_hidden: Bool) {
+fn header(app: App, columns: Size, rows: Size) {
   ui.row(() => {
     // This comes first, where a long name can't push it off the screen.
     mark = if app.unsaved().is_empty() { "" } else { "(edited) " }
     ui.label(" {mark}{app.file_name}", style: Style { bold: true }, width: :fill)
     var preview = " Preview: {app.preview.description} "
-    if is_list_hidden {
+    if not shows_list(rows) {
       count = " {app.warnings().size.with_noun("warning", "warnings")} "
       ui.label(count)
 
@@ -76,18 +76,22 @@ fn header(app: App, columns: Size, is_list_hidden: Bool) {
 }
 
 // On a short screen, a message takes the place of the keys.
-fn footer(app: App, columns: Size, height: Size, is_list_hidden: Bool) {
+fn footer(message: Text?, columns: Size, height: Size) {
   has_room = height > 1
-  message = message_line(app, columns - 1, is_list_hidden)
-  if has_room or not message.is_empty() { ui.label(" {message}") }
-  if has_room or message.is_empty() { help.key_line(columns) }
+  if has_room or message is not none { ui.label(" {message else ""}") }
+  if has_room or message is none { help.key_line(columns) }
 }
 
-// An edit that has nothing else to say tells its price.
-fn message_line(app: App, width: Int, is_list_hidden: Bool) -> Text {
-  if not app.message.is_empty() { return app.message }
-  if app.just_selected is some(warning) { return ranking.explanation(warning, is_list_hidden) }
-  price = app.price else return ""
+fn message_line(message: Message, columns: Size, rows: Size) -> Text {
+  match message {
+    :text(text) => text
+    :price(price) => price_line(price, columns - 1)
+    :selected(warning) if shows_list(rows) => ranking.explanation(warning)
+    :selected(warning) => ranking.row_with_explanation(warning)
+  }
+}
+
+fn price_line(price: Price, width: Int) -> Text {
   counts = "{price.cleared.with_noun("warning", "warnings")} cleared, {price.raised.size} new"
   if price.raised.is_empty() { return "{counts}." }
   paint.fit_pairs("{counts}: ", price.raised, width, _ => "…")

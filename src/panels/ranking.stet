@@ -46,20 +46,28 @@ fn draw_warning(edit frame: Frame, app: App, row: Int, warning: Warning, is_sele
   frame.put(column, row, paint.fit(line, width).pad_end(width), style)
 }
 
-// Returns the message for a warning that's just been selected. Where the list is hidden, it begins
-// with what the row would show, including that it's dimmed, since its end may be cut off.
-pub fn explanation(warning: Warning, is_list_hidden: Bool) -> Text {
+// Returns the message for a warning that's just been selected.
+pub fn explanation(warning: Warning) -> Text {
+  "{problem(warning)}{aside(warning)} x switches sides."
+}
+
+// Returns that message for a screen with no room for the list. It begins with what the row would
+// show, including that it's dimmed, since its end may be cut off.
+pub fn row_with_explanation(warning: Warning) -> Text {
+  row = "{warning.pair.label()} {warning.pair.measure().text(warning.score)} {readers(warning)}."
+  "{row}{aside(warning)} {problem(warning)} x switches sides."
+}
+
+fn problem(warning: Warning) -> Text {
   measure = warning.pair.measure()
-  problem = match measure {
+  match measure {
     :contrast => "Hard to read: contrast is under {measure.text(measure.passing)}."
     :difference => "Easy to confuse: they're under {measure.text(measure.passing)} apart."
   }
+}
 
-  aside = if warning.is_often_meant { " Often intended." } else { "" }
-  if not is_list_hidden { return "{problem}{aside} x switches sides." }
-
-  row = "{warning.pair.label()} {measure.text(warning.score)} {readers(warning)}."
-  "{row}{aside} {problem} x switches sides."
+fn aside(warning: Warning) -> Str {
+  if warning.is_often_meant { " Often intended." } else { "" }
 }
 
 // Names who does worst, and counts the others who have trouble.
