@@ -2,17 +2,19 @@
 import extra/term_ui as ui
 import extra/tui { Run, Style }
 
-const reminders = [
-  ("←↑↓→", "color"),
-  ("h s l", "nudge"),
-  ("v", "vision"),
-  ("n p", "warnings"),
-  ("m", "mend"),
-  ("u", "undo"),
-  ("w", "save"),
-  ("?", "help"),
-  ("q", "quit"),
-]
+// All of these take 88 columns, or 80 without undo. A narrower screen keeps the last three, since ?
+// leads to the rest.
+table Reminder | keys: Str | min_columns: Int {
+  color        | "←↑↓→"    | 80
+  nudge        | "h s l"   | 80
+  vision       | "v"       | 80
+  warnings     | "n p"     | 80
+  mend         | "m"       | 80
+  undo         | "u"       | 88
+  save         | "w"       | 0
+  help         | "?"       | 0
+  quit         | "q"       | 0
+}
 
 const all_keys = [
   ("arrows", "choose a color"),
@@ -30,15 +32,13 @@ const all_keys = [
   ("w q", "save, quit"),
 ]
 
-// A narrow screen keeps the last ones, since ? leads to the rest.
 pub fn key_line(columns: Size) {
   var runs = List<Run>()
-  for (keys, job) in reminders[if columns < 80 { 6 } else { 0 }..] {
-    // All of them take 88 columns, or 80 without undo.
-    if job == "undo" and columns < 88 { continue }
+  for reminder in Reminder.all {
+    if columns < reminder.min_columns { continue }
     if not runs.is_empty() { runs.push(Run { text: " " }) }
-    runs.push(Run { text: " {keys}", style: Style { bold: true } })
-    runs.push(Run { text: " {job}" })
+    runs.push(Run { text: " {reminder.keys}", style: Style { bold: true } })
+    runs.push(Run { text: " {reminder.name}" })
   }
 
   ui.styled_text(runs, wraps: false)
