@@ -45,6 +45,11 @@ pub fn check_folder(path: Path) {
   if io.stat(folder) is none { fail io.error(folder, :missing) }
 }
 
+pub fn without_folder(path: Str) -> Text {
+  (before, after) = path.cut_last('/')
+  after else before
+}
+
 // Replaces the file in one step. Unless `overwrites` is set, it fails if that would lose what
 // someone else has written there.
 pub fn PaletteFile.save(edit self, palette: Palette, overwrites: Bool) {

@@ -3,6 +3,7 @@
 import big { Nat }
 import io
 import system { Setting }
+import ./palette_file
 
 // `first` is the first copy's path as the user would write it, and `first_name` is its last part.
 pub type Copies { folder: Path, first: Text, first_name: Text }
@@ -12,11 +13,10 @@ const one = Nat.from_u64(1)
 
 pub fn Copies.beside(palette: Setting) -> Copies {
   first: Setting = "{palette}.unsaved"
-  (before, after) = first.path_text().cut_last('/')
   Copies {
     folder: "{first.parent_folder()}",
     first: first.path_text(),
-    first_name: after else before,
+    first_name: palette_file.without_folder(first.path_text()),
   }
 }
 

@@ -33,14 +33,14 @@ const numbered: [Slot; 16] = [
   :bright_white,
 ]
 
-const names: List<Text> =
-  ["background", "foreground"] + List.filled_by(numbered.size, number => "color{number}")
+// A theme's 18 lines, as kitty's name for each color and its slot.
+const entries: List<(Text, Slot)> = [
+  ("background", Slot.background),
+  ("foreground", Slot.foreground),
+] + List.filled_by(numbered.size, number => ("color{number}", numbered[number]))
 
 fn text_of(palette: Palette) -> Text {
-  var text = "background {palette.get(:background).hex()}\n"
-  text.add("foreground {palette.get(:foreground).hex()}\n")
-  for number, slot in numbered { text.add("color{number} {palette.get(slot).hex()}\n") }
-  text
+  entries.map(((name, slot)) => "{name} {palette.get(slot).hex()}\n").join("")
 }
 
 // A plain theme has nothing but colors that an export sets, so replacing it loses nothing else.
@@ -54,7 +54,7 @@ fn is_plain(contents: [u8]) -> Bool {
 fn is_plain_line(line: Str) -> Bool {
   if line.bytes.all(byte => byte is ' ' | '\t') { return true }
   (name, some(rest)) = line.cut(' ') else return false
-  names.any(known => known == name) and Rgb.from_hex(rest[rest.skip(0, " ")..]) is not none
+  entries.any(((known, _)) => known == name) and Rgb.from_hex(rest[rest.skip(0, " ")..]) is not none
 }
 
 pub fn Theme.beside(palette: Setting) -> Theme {
@@ -78,9 +78,7 @@ pub fn Theme.export(self, palette: Palette) -> Text {
   if io.stat(path) is none { palette_file.check_folder(path) }
   if would_replace(path, @palette_path) { fail WouldReplacePalette {} }
 
-  shown = path.display()
-  (before, after) = shown.cut_last('/')
-  name = after else before
+  name = palette_file.without_folder(path.display())
   io.update(path, wait: palette_file.wait_for_turn, current => {
     claim succeeds == (current is none or (current is some(contents) and is_plain(contents)))
     claim if succeeds { result == text_of(palette).bytes }
