@@ -148,7 +148,7 @@ pub fn App.compared(self) -> Pair { pair_on_show(@selection, @kept_pair, @chosen
 fn pair_on_show(selection: Warning?, kept_pair: Pair?, chosen: Slot) -> Pair {
   if selection is some(selected) { return selected.pair }
   if kept_pair is some(pair) { return pair }
-  Pair { first: :background, second: if chosen is :background { :foreground } else { chosen } }
+  Pair.with_background(chosen)
 }
 
 // This compares all but the dialog, the message and the file's name.
@@ -365,7 +365,7 @@ fn App.offer_mends(edit self) {
   offers = mends.offers(@draft, pair)
   if not offers.is_empty() {
     @dialog = :offers(offers)
-  } else if warnings.check(@palette(), pair) is none {
+  } else if pair.passes(@palette()) {
     @tell("{pair.label()} passes already.")
   } else {
     @tell("{pair.label()} has no mend within reach.")

@@ -132,8 +132,8 @@ fn within_reach(start: Hsl) -> List<Hsl> {
 fn search(draft: Draft, pair: Pair, slot: Slot, max_size: Difference) -> List<Mend> {
   claim every mend in result { is_honest(mend, draft.palette, pair) }
 
-  (palette, passing) = (draft.palette, pair.measure().passing)
-  if slot is :background or pair.standing(palette) == passing { return [] }
+  palette = draft.palette
+  if slot is :background or pair.passes(palette) { return [] }
 
   pairs = pairs_with(slot)
   standings = pairs.map(other => other.standing(palette))
@@ -146,7 +146,7 @@ fn search(draft: Draft, pair: Pair, slot: Slot, max_size: Difference) -> List<Me
     invariant every mend in found { is_honest(mend, palette, pair) }
 
     if size > limit { break }
-    if pair.standing(palette.with_color(slot, tuning.to_rgb())) < passing { continue }
+    if not pair.passes(palette.with_color(slot, tuning.to_rgb())) { continue }
 
     mend = assess(palette, slot, tuning, pairs, standings)
 
@@ -156,7 +156,7 @@ fn search(draft: Draft, pair: Pair, slot: Slot, max_size: Difference) -> List<Me
     prove every other in mend.harms { mend.harms.has(other) and other.has(slot) }
 
     if mend.harms.is_empty() { limit = size }
-    if not mend.harms.has(Pair { first: :background, second: slot }) {
+    if not mend.harms.has(Pair.with_background(slot)) {
       prove is_honest(mend, palette, pair)
       found.push(mend)
     }

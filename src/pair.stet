@@ -34,6 +34,12 @@ fn Measure.worst(self, one: Rgb, other: Rgb) -> Int? {
   Vision.all.map(vision => @score(one, other, vision)).min()
 }
 
+// Pairs a color with the background. The background has no contrast of its own, so it's paired with
+// the foreground.
+pub fn Pair.with_background(slot: Slot) -> Pair {
+  Pair { first: :background, second: if slot is :background { :foreground } else { slot } }
+}
+
 pub fn Pair.has(self, slot: Slot) -> Bool { slot == @first or slot == @second }
 
 pub fn Pair.label(self) -> Text {
@@ -76,6 +82,14 @@ pub fn Pair.standing(self, palette: Palette) -> Int {
 
   worst = @measure().worst(palette.get(@first), palette.get(@second))
   min(worst else panic("there's more than one vision"), @measure().passing)
+}
+
+// Returns whether the pair needs no warning, since no vision has trouble with it.
+pub fn Pair.passes(self, palette: Palette) -> Bool {
+  claim result == not @is_warned(palette)
+  claim result == not any vision: Vision { @troubles(palette, vision) }
+
+  @standing(palette) == @measure().passing
 }
 
 pub spec fn Pair.worst(self, palette: Palette) -> Int {

@@ -15,7 +15,7 @@ pub data Warning {
 }
 
 // Returns none if every vision can tell the pair apart.
-pub fn check(palette: Palette, pair: Pair) -> Warning? {
+fn check(palette: Palette, pair: Pair) -> Warning? {
   claim (result is not none) == any vision: Vision { pair.troubles(palette, vision) }
   claim if result is some(warning) {
     warning.pair == pair

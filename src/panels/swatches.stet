@@ -6,7 +6,6 @@ import ../app { App }
 import ../contrast
 import ../pair { Pair }
 import ../palette { Slot, grid_columns }
-import ../warnings
 import ./paint { Box }
 
 table title(support: ColorSupport) -> Str {
@@ -44,7 +43,7 @@ fn draw_swatch(edit frame: Frame, app: App, slot: Slot, height: Size) {
   if slot is not :background {
     // The number is the real color's, and the mark is for any vision's.
     ratio = app.palette().contrast(slot)
-    is_low = warnings.check(app.palette(), Pair { first: :background, second: slot }) is not none
+    is_low = not Pair.with_background(slot).passes(app.palette())
     frame.put(box.column, top + height, caption(ratio, is_low, box.width), Style { bold: is_low })
   }
 }

@@ -4,6 +4,7 @@ import extra/tui { Frame, Style }
 import ../app { App }
 import ../contrast
 import ../hsl { Channel }
+import ../pair { Pair }
 import ./paint
 
 // The columns that a slider leaves for its name, its value and its keys.
@@ -49,10 +50,9 @@ fn draw_slider(edit frame: Frame, app: App, channel: Channel) {
 }
 
 fn contrast_line(app: App) {
-  // The background has no contrast of its own, so it shows that of ordinary text.
-  slot = if app.chosen is :background { :foreground } else { app.chosen }
+  slot = Pair.with_background(app.chosen).second
   ratio = app.palette().contrast(slot)
-  subject = if app.chosen is :background { " for text" } else { "" }
+  subject = if slot == app.chosen { "" } else { " for text" }
   ui.label("contrast   {contrast.text(ratio)}:1 {contrast.grade(ratio)}{subject}", style: Style {
     bold: ratio < contrast.readable,
   })
