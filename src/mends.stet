@@ -55,8 +55,8 @@ pub fn offers(draft: Draft, pair: Pair, max_size: Difference = Int.max_value()) 
   offered
 }
 
-// The largest mend that's taken without being looked at.
-pub const max_harmless_size = 120
+// The largest mend that's taken without being looked at. It's in tenths, so this is ΔE 12.0.
+pub const max_harmless_size: Difference = 120
 
 // Goes once through the warnings that aren't dimmed, and takes a small, harmless mend for each that
 // has one. It's all one edit, or none. Returns how many colors changed.
@@ -108,13 +108,20 @@ fn best_of(mends: [Mend]) -> List<Mend> {
   if gentlest.color == smallest.color { [gentlest] } else { [gentlest, smallest] }
 }
 
+// How many coarse steps a mend may move each channel, either way.
+const max_hue_steps = 3
+const max_saturation_steps = 4
+const max_lightness_steps = 10
+
 // Returns the tunings that a mend may have. Those with the fewest steps come first, so that they
 // win over others that give the same color.
 fn within_reach(start: Hsl) -> List<Hsl> {
   var moves = List<(Int, Int, Int)>()
-  for hue in -3..=3 {
-    for saturation in -4..=4 {
-      for lightness in -10..=10 { moves.push((hue, saturation, lightness)) }
+  for hue in -max_hue_steps..=max_hue_steps {
+    for saturation in -max_saturation_steps..=max_saturation_steps {
+      for lightness in -max_lightness_steps..=max_lightness_steps {
+        moves.push((hue, saturation, lightness))
+      }
     }
   }
 
