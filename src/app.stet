@@ -261,13 +261,12 @@ pub fn App.apply(edit self, action: Action) -> Request? {
 
   before = @palette()
   request = if asked is some(dialog) { @answer(dialog, action) } else { @perform(action) }
-  if @message is none
-      and @palette() != before
-      and Price.between(before, @palette()) is some(price) {
-    @message = :price(price)
-  }
-
+  if @message is none and @palette() != before { @message = price_message(before, @palette()) }
   request
+}
+
+fn price_message(before: Palette, after: Palette) -> Message? {
+  :price(try Price.between(before, after))
 }
 
 fn App.perform(edit self, action: Action) -> Request? {
