@@ -1,9 +1,8 @@
 // Palettes, and palette files, for the tests to share.
-import arrays
 import random
 import ./document { Document }
 import ./hsl { Hsl }
-import ./palette { Palette, Slot, slot_count }
+import ./palette { Palette, Slot }
 import ./rgb { Rgb }
 
 pub fn starter_with(changes: [(Slot, u32)]) -> Palette {
@@ -35,11 +34,11 @@ pub fn colorful_palette(seed: u32) -> Palette {
 }
 
 // A search found these. Their closest pair is ΔE 10.1 apart.
-const clear_colors: [u32; slot_count] = [
+const clear_colors: List<u32> = [
   0x000000, 0xe7ecf4, 0xbbd6fb, 0x69892a, 0xfff0e4, 0xbd916e, 0x2ebb0f, 0xc89dfa, 0xa2ff03,
   0x6470ff, 0x4a8289, 0x8aa09a, 0x7c7c5e, 0xf99bcd, 0xd55baf, 0xbcc875, 0x7fd5ad, 0xd5ff9a,
 ]
 
 pub fn clear_palette() -> Palette {
-  Palette { colors: arrays.map(clear_colors, color => Rgb(color)) }
+  starter_with(Slot.all.map(slot => (slot, clear_colors[Int(slot)])))
 }
