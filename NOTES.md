@@ -53,6 +53,7 @@ These are the ones that neither SPEC.md nor README.md gives.
   and `M`'s, include dimmed pairs.
 
 ### The screen
+- Tab does what `n` does, `N` and Shift-Tab what `p` does, `U` what `r` does, and Ctrl-S what `w` does.
 - Ctrl-L and Ctrl-Z redraw and suspend, and leave the offers or a question open.
 - The line of keys has two spaces between its entries. It leaves out undo under 88 columns, and has
   only save, help and quit under 80.
@@ -77,7 +78,8 @@ These are the ones that neither SPEC.md nor README.md gives.
 - The file lacks a color if it wouldn't open with it. One that's missing or can't be opened lacks them
   all, even the starter's, and so does a pipe or a device.
 - With unsaved colors, q and Ctrl-C ask first, and a second Ctrl-C quits. At the offers or the help,
-  Ctrl-C then only closes them. With nothing unsaved, it ends the editor from anywhere.
+  Ctrl-C then only closes them. With nothing unsaved, it ends the editor from anywhere. Its exit code
+  is 130.
 - "Save and quit" quits even if it had to ask to overwrite, unless the save fails or I go back.
 - Unsaved colors that are given up or cut short are printed as lines of a palette file, after a comment
   that names the rescue copy or says why there's none. The saved colors that a copy rescues are printed

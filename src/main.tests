@@ -1,6 +1,6 @@
 // Starting and quitting the real main. It's also run by opening.tests, saving.tests, export.tests,
 // leftovers.tests, signals.tests, terminals.tests and session.tests.
-import ./rig { play, run_with, saved, seen_after_each }
+import ./rig { Step, play, run_with, saved, seen_after_each }
 import ./samples { dusk, starter_file }
 
 with rig
@@ -8,6 +8,25 @@ with rig
 test "q quits, the terminal is put back, and nothing is written" {
   expect run_with("q") == 0 and Terminal.mode is :normal
   expect Stdout.out.contains("Warnings") and not io.exists("dusk.txt")
+}
+
+test "the first session in README.md goes as it says" {
+  Env.arguments = ["tmp/dusk.txt"]
+  io.make_folders("tmp")
+  run = play(["nn", "m", "1", "w", "e", "q"].map(keys => Step.keys(keys)))
+  [selected, offered, mended, written, exported, _] = run.after else panic("there are six steps")
+  expect run.opening.screen.contains("Warnings, worst first (21)")
+  expect run.opening.message()
+    == "This is a new file, so it begins with the starter palette. w saves it."
+  expect selected.screen.contains("red/green             ΔE 1.2 green-blind")
+  expect selected.screen.contains("red | green")
+  expect offered.screen.contains("1  red #ec8185  size 9.6  clears 2 warnings")
+  expect offered.screen.contains("harms red/br.red")
+  expect mended.screen.starts_with(" (edited) ")
+  expect mended.message() == "2 warnings cleared, 1 new: red/br.red"
+  expect written.message() == "Saved." and exported.message() == "Exported dusk.conf."
+  expect io.read_text("tmp/dusk.txt").contains("\nred = #ec8185\n")
+  expect io.read_text("tmp/dusk.conf").contains("\ncolor1 #ec8185\n") and run.exit_code == 0
 }
 
 test "Ctrl-C isn't a success" { expect run_with("\x03") == 130 }
