@@ -1,5 +1,4 @@
 import file_details
-import sim
 import system { FakeDisk }
 import tasks
 import ./samples { with_red }
